@@ -1,0 +1,16 @@
+# Notes
+
+## Open questions about the spec
+- **Should the trap be purged again after the door is shut?** The spec's order has one purge, before loading, and that's what is built. The air that came in at the door is still in the trap when it's equalized, which many gas sites don't allow.
+- **What proves that the door is shut?** The spec doesn't say. A switch that is stuck at "shut" would pass a plain reading, so here the switch has to read open after the door is unlocked, and then shut.
+- **May the bypass cover more than the kicker?** The spec names only the kicker valve. But the purge, equalizing and mainline valves would also blow through an open door, so they wait for the door too, and the bypass covers them.
+- **How does the package know that a valve has moved, the purge is done or the pig has gone?** The spec gives it only the door switch and two pressures, so the control system confirms each of these.
+- **Should an abort also vent the trap?** The spec asks only that it's isolated, so an abort opens nothing, and may leave the trap under pressure.
+
+## Rules that always hold
+1. The door is never unlocked unless the trap is below the venting limit and the vent valve is open.
+2. The kicker never opens unless the trap is within the equalizing tolerance of the line, and the door is proven shut or the bypass was used.
+3. Nothing is let into a trap whose door is unlocked, and the line is never opened to the vent.
+4. Every command is one that the current step allows, and purge is never skipped after a vent.
+5. A run can't be dropped. It ends completed or in a named abort, and either way the trap is isolated.
+6. Only the marked bypass stands in for the door switch, and a site that bans it can't build a program that calls it.
