@@ -1,0 +1,34 @@
+// What the sequencer reads from a trap, and the site's limits that it judges the pressures by.
+
+// Pressure above the air outside, so a vented trap reads about 0.
+pub type Millibars = i32
+
+pub type DoorSwitch = shut | open | faulty
+
+// A pressure is none if its gauge has failed.
+pub data Reading { door: DoorSwitch, trap: Millibars?, line: Millibars? }
+
+pub data Limits {
+  venting_limit: Millibars where it > 0,
+  equalizing_tolerance: Millibars where it >= 0,
+}
+
+// No real pressure is this far below the air's. A gauge with a broken wire often reads lower, and
+// would otherwise pass for a vented trap.
+const below_any_vacuum = -1100
+
+pub fn Reading.has_gauge_fault(self) -> Bool { not is_credible(@trap) or not is_credible(@line) }
+
+fn is_credible(pressure: Millibars?) -> Bool {
+  pressure is some(millibars) and millibars > below_any_vacuum
+}
+
+pub fn Reading.is_vented(self, limits: Limits) -> Bool {
+  @trap is some(trap) and trap < limits.venting_limit
+}
+
+pub fn Reading.is_equalized(self, limits: Limits) -> Bool {
+  @trap is some(trap)
+    and @line is some(line)
+    and (Int(trap) - line).abs() <= limits.equalizing_tolerance
+}
