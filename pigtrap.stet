@@ -3,6 +3,7 @@
 pub module
 
 import ./sensors
+import ./valves
 
 must not panic
 
@@ -10,3 +11,7 @@ pub type Millibars = sensors.Millibars
 pub type DoorSwitch = sensors.DoorSwitch
 pub type Reading = sensors.Reading
 pub type Limits = sensors.Limits
+pub type Valve = valves.Valve
+pub type Command = valves.Command
+pub type Position = valves.Position
+pub type Positions = valves.Positions
