@@ -3,6 +3,7 @@
 pub module
 
 import ./sensors
+import ./steps
 import ./valves
 
 must not panic
@@ -15,3 +16,7 @@ pub type Valve = valves.Valve
 pub type Command = valves.Command
 pub type Position = valves.Position
 pub type Positions = valves.Positions
+pub type Trap = steps.Trap
+pub type Step = steps.Step
+pub type AbortReason = steps.AbortReason
+pub type Outcome = steps.Outcome

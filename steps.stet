@@ -1,0 +1,60 @@
+// The steps of a run, their order, and the commands that each of them allows.
+
+import ./valves { Command }
+
+pub type Trap = launcher | receiver
+
+// The sequencer raises the first three by itself. The control system may give any of them.
+pub type AbortReason =
+  | gauge_fault
+  | door_not_shut
+  | pressure_at_door
+  | valve_fault
+  | lock_fault
+  | pig_stuck
+  | timed_out
+  | operator_stop
+
+pub type Outcome = completed | aborted(AbortReason)
+
+// A run begins with `isolate`, since it doesn't know how the valves were left. Whatever its
+// outcome, it goes through `shut_in` to isolate the trap again before it has `ended`.
+pub type Step =
+  | isolate
+  | vent
+  | purge
+  | load
+  | unload
+  | close_door
+  | equalize
+  | kick
+  | shut_in(Outcome)
+  | ended(Outcome)
+
+// Returns the step that follows this one, unless the run is aborted.
+pub fn Step.next(self, trap: Trap) -> Step {
+  match self {
+    :isolate => :vent
+    :vent => :purge
+    :purge => if trap is :launcher { :load } else { :unload }
+    :load | :unload => :close_door
+    :close_door => :equalize
+    :equalize => :kick
+    :kick => :shut_in(:completed)
+    :shut_in(outcome) | :ended(outcome) => :ended(outcome)
+  }
+}
+
+// The sequencer doesn't consult this list. Its claims hold it to the list instead.
+pub fn Step.allows(self, command: Command) -> Bool {
+  match self {
+    :isolate | :shut_in(_) => command is :close(:kicker | :equalizer | :mainline | :purge)
+    :vent => command is :open(:vent)
+    :purge => command is :lock_door | :open(:purge) | :close(:purge)
+    :load | :unload => command is :unlock_door
+    :close_door => command is :lock_door
+    :equalize => command is :close(:vent) | :open(:equalizer)
+    :kick => command is :open(:mainline) | :open(:kicker) | :close(:equalizer)
+    :ended(_) => false
+  }
+}
