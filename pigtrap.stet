@@ -20,3 +20,90 @@ pub type Trap = steps.Trap
 pub type Step = steps.Step
 pub type AbortReason = steps.AbortReason
 pub type Outcome = steps.Outcome
+
+// What the control system should do next.
+pub type Action = move(Command) | wait(Condition) | step_done
+
+// What a run is waiting for.
+pub type Condition = confirmation(Event)
+
+// Something that the package's sensors can't see, so the control system has to confirm it.
+pub type Event = moved(Command)
+
+// The run wasn't waiting for this event.
+pub data NotAwaited { event: Event }
+
+NotAwaited is Shown {
+  fn text(self) -> Text { "the run isn't waiting for {@event}" }
+}
+
+// One trip of one trap through its steps. It can't be copied or dropped, only finished.
+pub unique type Run {
+  pub readonly trap: Trap,
+  pub readonly limits: Limits,
+  pub readonly step: Step = :isolate,
+  pub readonly positions: Positions = Positions {},
+} must finish
+
+pub fn Run.start(trap: Trap, limits: Limits) -> Run { Run { trap, limits } }
+
+// Takes a fresh reading, and says what to do next.
+pub fn Run.advance(edit self, _reading: Reading) -> Action {
+  action = @remaining_work() else :step_done
+  match action {
+    :move(command) => @positions = @positions.after_issuing(command)
+    :wait(_) => {}
+    :step_done => @step = @step.next(@trap)
+  }
+
+  action
+}
+
+// Tells the run that an event has happened. An early or stale one is refused, and changes nothing.
+pub fn Run.confirm(edit self, event: Event) fails NotAwaited {
+  :moved(command) = event
+  if not @positions.is_under_way(command) { fail NotAwaited { event } }
+  @positions = @positions.after_confirming(command)
+}
+
+// Gives up the run. Keep advancing it until it has ended, since that's what isolates the trap.
+// If it has already been aborted or has ended, this does nothing.
+pub fn Run.abort(edit self, reason: AbortReason) {
+  if @step is :shut_in(:aborted(_)) | :ended(_) { return }
+  @step = :shut_in(:aborted(reason))
+
+  // Something has gone wrong, so even an inlet that was confirmed shut is shut again.
+  @positions = Positions { vent: @positions.vent, lock: @positions.lock }
+}
+
+pub fn Run.has_ended(self) -> Bool { @step is :ended(_) }
+
+// This is the only way to be rid of a run.
+pub fn Run.finish(take self) -> Outcome {
+  proved require @has_ended()
+
+  Run { step, .. } = take self
+  :ended(outcome) = step else panic("a run was finished before its trap was isolated")
+  outcome
+}
+
+// Returns the first thing that the current step still needs, or none if the step is done.
+fn Run.remaining_work(self) -> Action? {
+  match @step {
+    :isolate | :shut_in(_) => @shut_inlets()
+    else => none
+  }
+}
+
+// Every inlet gets its command before any is waited for, so one that's stuck holds no other open.
+fn Run.shut_inlets(self) -> Action? {
+  for valve in valves.inlets {
+    if not @positions.was_issued(:close(valve)) { return :move(:close(valve)) }
+  }
+
+  for valve in valves.inlets {
+    if not @positions.is_done(:close(valve)) { return :wait(:confirmation(:moved(:close(valve)))) }
+  }
+
+  none
+}
