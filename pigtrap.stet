@@ -25,10 +25,10 @@ pub type Outcome = steps.Outcome
 pub type Action = move(Command) | wait(Condition) | step_done
 
 // What a run is waiting for.
-pub type Condition = confirmation(Event)
+pub type Condition = vented | door_shut | confirmation(Event)
 
 // Something that the package's sensors can't see, so the control system has to confirm it.
-pub type Event = moved(Command)
+pub type Event = moved(Command) | purged | pig_loaded | pig_unloaded
 
 // The run wasn't waiting for this event.
 pub data NotAwaited { event: Event }
@@ -43,17 +43,22 @@ pub unique type Run {
   pub readonly limits: Limits,
   pub readonly step: Step = :isolate,
   pub readonly positions: Positions = Positions {},
+  // Whether the event that ends the current step has been confirmed.
+  is_signed_off: Bool = false,
 } must finish
 
 pub fn Run.start(trap: Trap, limits: Limits) -> Run { Run { trap, limits } }
 
 // Takes a fresh reading, and says what to do next.
-pub fn Run.advance(edit self, _reading: Reading) -> Action {
-  action = @remaining_work() else :step_done
+pub fn Run.advance(edit self, reading: Reading) -> Action {
+  action = @remaining_work(reading) else :step_done
   match action {
     :move(command) => @positions = @positions.after_issuing(command)
     :wait(_) => {}
-    :step_done => @step = @step.next(@trap)
+    :step_done => {
+      @step = @step.next(@trap)
+      @is_signed_off = false
+    }
   }
 
   action
@@ -61,9 +66,24 @@ pub fn Run.advance(edit self, _reading: Reading) -> Action {
 
 // Tells the run that an event has happened. An early or stale one is refused, and changes nothing.
 pub fn Run.confirm(edit self, event: Event) fails NotAwaited {
-  :moved(command) = event
-  if not @positions.is_under_way(command) { fail NotAwaited { event } }
-  @positions = @positions.after_confirming(command)
+  if not @awaits(event) { fail NotAwaited { event } }
+  if event is :moved(command) {
+    @positions = @positions.after_confirming(command)
+  } else {
+    @is_signed_off = true
+  }
+}
+
+// Whether `confirm` would accept this event now.
+pub fn Run.awaits(self, event: Event) -> Bool {
+  is_due = match event {
+    :moved(command) => return @positions.is_under_way(command)
+    :purged => @step is :purge and @positions.purge is :open
+    :pig_loaded => @step is :load and @positions.lock is :open
+    :pig_unloaded => @step is :unload and @positions.lock is :open
+  }
+
+  is_due and not @is_signed_off
 }
 
 // Gives up the run. Keep advancing it until it has ended, since that's what isolates the trap.
@@ -88,12 +108,39 @@ pub fn Run.finish(take self) -> Outcome {
 }
 
 // Returns the first thing that the current step still needs, or none if the step is done.
-fn Run.remaining_work(self) -> Action? {
+fn Run.remaining_work(self, reading: Reading) -> Action? {
+  vented = wait_for(:vented, reading.is_vented(@limits))
+  door_shut = wait_for(:door_shut, reading.door is :shut)
+
   match @step {
     :isolate | :shut_in(_) => @shut_inlets()
+    :vent => @move(:open(:vent)) else vented
+    // An aborted run may have left the door open, and purge gas can suffocate the crew.
+    :purge => if @is_signed_off {
+      @move(:close(:purge))
+    } else {
+      @move(:lock_door, interlock: door_shut)
+        else @move(:open(:purge), interlock: vented)
+        else @sign_off(:purged)
+    }
+    :load => @move(:unlock_door, interlock: vented) else @sign_off(:pig_loaded)
+    :unload => @move(:unlock_door, interlock: vented) else @sign_off(:pig_unloaded)
     else => none
   }
 }
+
+fn wait_for(condition: Condition, is_met: Bool) -> Action? {
+  if is_met { none } else { :wait(condition) }
+}
+
+// Issues a command once nothing holds it back, and then waits until it's confirmed.
+fn Run.move(self, command: Command, interlock: Action? = none) -> Action? {
+  if @positions.is_done(command) { return none }
+  if @positions.is_under_way(command) { return :wait(:confirmation(:moved(command))) }
+  interlock else :move(command)
+}
+
+fn Run.sign_off(self, event: Event) -> Action? { wait_for(:confirmation(event), @is_signed_off) }
 
 // Every inlet gets its command before any is waited for, so one that's stuck holds no other open.
 fn Run.shut_inlets(self) -> Action? {

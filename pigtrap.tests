@@ -1,6 +1,8 @@
 const limits = Limits { venting_limit: 50, equalizing_tolerance: 500 }
 const pressurized = Reading { door: :shut, trap: 60_000, line: 60_000 }
 
+const vented = Reading { ..pressurized, trap: 0 }
+
 const isolation: List<Command> = [
   :close(:kicker),
   :close(:equalizer),
@@ -71,5 +73,68 @@ test "a move can be confirmed only once, and only after its command" {
   expect not run.accepts(:moved(:open(:kicker)))
   expect run.accepts(:moved(:close(:kicker)))
   expect not run.accepts(:moved(:close(:kicker)))
+  _ = run.stop()
+}
+
+// Returns a run whose purge gas is flowing.
+fn purging(trap: Trap = :launcher) -> Run {
+  var run = Run.start(trap, limits)
+  _ = run.work(vented)
+  run
+}
+
+// Returns a run whose door has just been unlocked.
+fn unlocked(trap: Trap = :launcher) -> Run {
+  var run = purging(trap)
+  expect run.accepts(:purged)
+  expect run.work(vented) == [:close(:purge), :unlock_door]
+  run
+}
+
+test "the purge waits until the trap is below the venting limit" {
+  var run = Run.start(:launcher, limits)
+  expect run.work(pressurized) == isolation + [:open(:vent)]
+  expect run.advance(Reading { ..vented, trap: 50 }) == :wait(:vented)
+  expect not run.accepts(:purged)
+  expect run.work(Reading { ..vented, trap: 49 }) == [:lock_door, :open(:purge)]
+  _ = run.stop()
+}
+
+test "a trap that's already empty is still vented and purged" {
+  var run = Run.start(each(Trap.all), limits)
+  expect run.work(vented) == isolation + [:open(:vent), :lock_door, :open(:purge)]
+  expect run.advance(vented) == :wait(:confirmation(:purged))
+  _ = run.stop()
+}
+
+test "no purge gas flows while a door that was left open is still open" {
+  ajar = Reading { ..vented, door: each(DoorSwitch.open, DoorSwitch.faulty) }
+  var run = Run.start(:launcher, limits)
+  expect run.work(ajar) == isolation + [:open(:vent)]
+  expect run.advance(ajar) == :wait(:door_shut)
+  _ = run.stop()
+}
+
+test "the door stays locked until the pressure from the purge has gone" {
+  var run = purging()
+  expect run.accepts(:purged)
+  expect run.work(Reading { ..vented, trap: 50 }) == [:close(:purge)]
+  expect run.advance(Reading { ..vented, trap: 50 }) == :wait(:vented)
+  expect not run.accepts(:pig_loaded)
+  expect run.advance(vented) == :move(:unlock_door)
+  _ = run.stop()
+}
+
+test "a launcher waits for a pig to be loaded, and a receiver for one to be unloaded" {
+  (trap, right, wrong) = each(
+    (Trap.launcher, Event.pig_loaded, Event.pig_unloaded),
+    (Trap.receiver, Event.pig_unloaded, Event.pig_loaded),
+  )
+
+  var run = unlocked(trap)
+  expect run.advance(vented) == :wait(:confirmation(right))
+  expect not run.accepts(wrong)
+  expect run.accepts(right)
+  expect not run.accepts(right)
   _ = run.stop()
 }
