@@ -24,11 +24,12 @@ pub type Outcome = steps.Outcome
 // What the control system should do next.
 pub type Action = move(Command) | wait(Condition) | step_done
 
-// What a run is waiting for.
-pub type Condition = vented | door_shut | confirmation(Event)
+// What a run is waiting for. `door_opened` means that the switch hasn't read open since the door
+// was unlocked, so it may be stuck.
+pub type Condition = vented | equalized | door_opened | door_shut | confirmation(Event)
 
 // Something that the package's sensors can't see, so the control system has to confirm it.
-pub type Event = moved(Command) | purged | pig_loaded | pig_unloaded
+pub type Event = moved(Command) | purged | pig_loaded | pig_unloaded | pig_launched | pig_received
 
 // The run wasn't waiting for this event.
 pub data NotAwaited { event: Event }
@@ -43,6 +44,8 @@ pub unique type Run {
   pub readonly limits: Limits,
   pub readonly step: Step = :isolate,
   pub readonly positions: Positions = Positions {},
+  // Whether the switch has read open since this run unlocked the door, and so isn't stuck at shut.
+  pub readonly has_seen_door_open: Bool = false,
   // Whether the event that ends the current step has been confirmed.
   is_signed_off: Bool = false,
 } must finish
@@ -51,6 +54,8 @@ pub fn Run.start(trap: Trap, limits: Limits) -> Run { Run { trap, limits } }
 
 // Takes a fresh reading, and says what to do next.
 pub fn Run.advance(edit self, reading: Reading) -> Action {
+  if reading.door is :open and @positions.was_issued(:unlock_door) { @has_seen_door_open = true }
+
   action = @remaining_work(reading) else :step_done
   match action {
     :move(command) => @positions = @positions.after_issuing(command)
@@ -81,6 +86,8 @@ pub fn Run.awaits(self, event: Event) -> Bool {
     :purged => @step is :purge and @positions.purge is :open
     :pig_loaded => @step is :load and @positions.lock is :open
     :pig_unloaded => @step is :unload and @positions.lock is :open
+    :pig_launched => @step is :kick and @positions.kicker is :open and @trap is :launcher
+    :pig_received => @step is :kick and @positions.kicker is :open and @trap is :receiver
   }
 
   is_due and not @is_signed_off
@@ -110,7 +117,9 @@ pub fn Run.finish(take self) -> Outcome {
 // Returns the first thing that the current step still needs, or none if the step is done.
 fn Run.remaining_work(self, reading: Reading) -> Action? {
   vented = wait_for(:vented, reading.is_vented(@limits))
+  equalized = wait_for(:equalized, reading.is_equalized(@limits))
   door_shut = wait_for(:door_shut, reading.door is :shut)
+  door_proven = door_shut else wait_for(:door_opened, @has_seen_door_open)
 
   match @step {
     :isolate | :shut_in(_) => @shut_inlets()
@@ -125,7 +134,14 @@ fn Run.remaining_work(self, reading: Reading) -> Action? {
     }
     :load => @move(:unlock_door, interlock: vented) else @sign_off(:pig_loaded)
     :unload => @move(:unlock_door, interlock: vented) else @sign_off(:pig_unloaded)
-    else => none
+    :close_door => @move(:lock_door, interlock: door_proven)
+    :equalize =>
+      @move(:close(:vent)) else @move(:open(:equalizer), interlock: door_proven) else equalized
+    :kick => @move(:open(:mainline), interlock: door_proven else equalized)
+      else @move(:open(:kicker), interlock: door_proven else equalized)
+      else @move(:close(:equalizer))
+      else @sign_off(if @trap is :launcher { :pig_launched } else { :pig_received })
+    :ended(_) => none
   }
 }
 

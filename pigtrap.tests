@@ -138,3 +138,79 @@ test "a launcher waits for a pig to be loaded, and a receiver for one to be unlo
   expect not run.accepts(right)
   _ = run.stop()
 }
+
+// Returns a run whose pig has been loaded or unloaded, through a door that's still open.
+fn at_open_door(trap: Trap = :launcher) -> Run {
+  var run = unlocked(trap)
+  expect run.accepts(if trap is :launcher { :pig_loaded } else { :pig_unloaded })
+  expect run.work(Reading { ..vented, door: :open }) == []
+  run
+}
+
+// Returns a run whose equalizer has just opened.
+fn equalizing(trap: Trap = :launcher) -> Run {
+  var run = at_open_door(trap)
+  expect run.work(vented) == [:lock_door, :close(:vent), :open(:equalizer)]
+  run
+}
+
+test "a run kicks until its pig has passed, and then completes with the trap isolated" {
+  (trap, right, wrong) = each(
+    (Trap.launcher, Event.pig_launched, Event.pig_received),
+    (Trap.receiver, Event.pig_received, Event.pig_launched),
+  )
+
+  var run = equalizing(trap)
+  expect not run.accepts(right)
+  expect run.work(pressurized) == [:open(:mainline), :open(:kicker), :close(:equalizer)]
+  expect run.advance(pressurized) == :wait(:confirmation(right))
+  expect not run.accepts(wrong)
+  expect run.accepts(right)
+  expect run.work(pressurized) == [:close(:kicker), :close(:mainline)]
+  expect run.has_ended() and run.positions.is_isolated()
+  expect run.stop() == :completed
+}
+
+test "the door isn't locked until its switch reads shut" {
+  ajar = Reading { ..vented, door: each(DoorSwitch.open, DoorSwitch.faulty) }
+  var run = at_open_door()
+  expect run.advance(ajar) == :wait(:door_shut)
+  _ = run.stop()
+}
+
+test "a switch that never read open proves nothing" {
+  var run = unlocked()
+  expect run.accepts(:pig_loaded)
+  expect run.work(Reading { ..vented, door: :faulty }) == []
+  expect run.advance(vented) == :wait(:door_opened)
+  _ = run.stop()
+}
+
+test "nothing opens to the line until the trap is within the tolerance" {
+  unequal = Reading { ..pressurized, trap: each(0, 59_499, 60_501) }
+  var run = equalizing()
+  expect run.advance(unequal) == :wait(:equalized)
+  expect run.work(Reading { ..pressurized, trap: 59_500 })[..2]
+    == [:open(:mainline), :open(:kicker)]
+  _ = run.stop()
+}
+
+test "the pressures are compared again just before the kicker opens" {
+  var run = equalizing()
+  expect run.advance(pressurized) == :step_done
+  expect run.advance(pressurized) == :move(:open(:mainline))
+  expect run.accepts(:moved(:open(:mainline)))
+  expect run.advance(Reading { ..pressurized, line: 60_501 }) == :wait(:equalized)
+  expect run.advance(pressurized) == :move(:open(:kicker))
+  _ = run.stop()
+}
+
+test "an abort shuts a valve that's still opening, and refuses its late confirmation" {
+  var run = equalizing()
+  expect run.advance(pressurized) == :step_done
+  expect run.advance(pressurized) == :move(:open(:mainline))
+  run.abort(:timed_out)
+  expect not run.accepts(:moved(:open(:mainline)))
+  expect run.work(pressurized) == isolation
+  expect run.stop() == :aborted(:timed_out)
+}
