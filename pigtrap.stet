@@ -52,9 +52,11 @@ pub unique type Run {
 
 pub fn Run.start(trap: Trap, limits: Limits) -> Run { Run { trap, limits } }
 
-// Takes a fresh reading, and says what to do next.
+// Takes a fresh reading, and says what to do next. Call it on every scan, even while the run is
+// waiting, since this is also where a dangerous reading aborts the run.
 pub fn Run.advance(edit self, reading: Reading) -> Action {
   if reading.door is :open and @positions.was_issued(:unlock_door) { @has_seen_door_open = true }
+  if @hazard(reading) is some(reason) { @abort(reason) }
 
   action = @remaining_work(reading) else :step_done
   match action {
@@ -114,7 +116,19 @@ pub fn Run.finish(take self) -> Outcome {
   outcome
 }
 
-// Returns the first thing that the current step still needs, or none if the step is done.
+// Returns why the run can't safely go on, if it can't. No reading holds up isolation.
+fn Run.hazard(self, reading: Reading) -> AbortReason? {
+  if @step is :isolate | :shut_in(_) | :ended(_) { return none }
+  if reading.has_gauge_fault() { return :gauge_fault }
+
+  is_door_free = @positions.was_issued(:unlock_door) or @positions.is_under_way(:lock_door)
+  if is_door_free and not reading.is_vented(@limits) { return :pressure_at_door }
+  if @positions.was_issued(:lock_door) and reading.door is not :shut { return :door_not_shut }
+  none
+}
+
+// Returns the first thing that the current step still needs, or none if the step is done. Once
+// the door is locked, it's `hazard` that watches the switch.
 fn Run.remaining_work(self, reading: Reading) -> Action? {
   vented = wait_for(:vented, reading.is_vented(@limits))
   equalized = wait_for(:equalized, reading.is_equalized(@limits))
@@ -135,10 +149,9 @@ fn Run.remaining_work(self, reading: Reading) -> Action? {
     :load => @move(:unlock_door, interlock: vented) else @sign_off(:pig_loaded)
     :unload => @move(:unlock_door, interlock: vented) else @sign_off(:pig_unloaded)
     :close_door => @move(:lock_door, interlock: door_proven)
-    :equalize =>
-      @move(:close(:vent)) else @move(:open(:equalizer), interlock: door_proven) else equalized
-    :kick => @move(:open(:mainline), interlock: door_proven else equalized)
-      else @move(:open(:kicker), interlock: door_proven else equalized)
+    :equalize => @move(:close(:vent)) else @move(:open(:equalizer)) else equalized
+    :kick => @move(:open(:mainline), interlock: equalized)
+      else @move(:open(:kicker), interlock: equalized)
       else @move(:close(:equalizer))
       else @sign_off(if @trap is :launcher { :pig_launched } else { :pig_received })
     :ended(_) => none

@@ -214,3 +214,38 @@ test "an abort shuts a valve that's still opening, and refuses its late confirma
   expect run.work(pressurized) == isolation
   expect run.stop() == :aborted(:timed_out)
 }
+
+test "pressure behind an unlocked door aborts the run, and leaves the vent open" {
+  var run = if each(true, false) { unlocked() } else { at_open_door() }
+  expect run.work(Reading { ..vented, trap: 50 }) == isolation
+  expect run.positions.vent == :open
+  expect run.stop() == :aborted(:pressure_at_door)
+}
+
+test "a locked door that stops reading shut aborts the run" {
+  ajar = Reading { ..pressurized, door: each(DoorSwitch.open, DoorSwitch.faulty) }
+  var run = if each(true, false) { purging() } else { equalizing() }
+  expect run.work(ajar) == isolation
+  expect run.stop() == :aborted(:door_not_shut)
+}
+
+test "a door that springs open as it's being locked aborts the run" {
+  var run = at_open_door()
+  expect run.advance(vented) == :move(:lock_door)
+  expect run.work(Reading { ..vented, door: :open }) == isolation
+  expect run.stop() == :aborted(:door_not_shut)
+}
+
+test "a gauge with a broken wire doesn't pass for a vented trap" {
+  var run = purging()
+  expect run.accepts(:purged)
+  expect run.work(Reading { ..vented, trap: -25_000 }) == isolation
+  expect run.stop() == :aborted(:gauge_fault)
+}
+
+test "a trap is isolated even with every sensor dead" {
+  var run = equalizing()
+  expect run.work(Reading { door: :faulty, trap: none, line: none }) == isolation
+  expect run.has_ended()
+  expect run.stop() == :aborted(:gauge_fault)
+}
