@@ -38,6 +38,13 @@ NotAwaited is Shown {
   fn text(self) -> Text { "the run isn't waiting for {@event}" }
 }
 
+// The run wasn't about to lock the door, so a check by hand could be out of date when it did.
+pub data NotAtDoor {}
+
+NotAtDoor is Shown {
+  fn text(self) -> Text { "the run isn't waiting for the door to be shut" }
+}
+
 // One trip of one trap through its steps. It can't be copied or dropped, only finished.
 pub unique type Run {
   pub readonly trap: Trap,
@@ -46,6 +53,8 @@ pub unique type Run {
   pub readonly positions: Positions = Positions {},
   // Whether the switch has read open since this run unlocked the door, and so isn't stuck at shut.
   pub readonly has_seen_door_open: Bool = false,
+  // Whether the crew's word stands in for the door switch.
+  pub readonly is_bypassed: Bool = false,
   // Whether the event that ends the current step has been confirmed.
   is_signed_off: Bool = false,
 } must finish
@@ -60,7 +69,10 @@ pub fn Run.advance(edit self, reading: Reading) -> Action {
 
   action = @remaining_work(reading) else :step_done
   match action {
-    :move(command) => @positions = @positions.after_issuing(command)
+    :move(command) => {
+      @positions = @positions.after_issuing(command)
+      if command is :unlock_door { @is_bypassed = false }
+    }
     :wait(_) => {}
     :step_done => {
       @step = @step.next(@trap)
@@ -95,6 +107,16 @@ pub fn Run.awaits(self, event: Event) -> Bool {
   is_due and not @is_signed_off
 }
 
+// For a trap whose door switch has failed, records that the crew has checked by hand that the door
+// is shut. The switch is then ignored until the door is next unlocked. The pressure rules still
+// hold.
+pub restricted fn Run.bypass_door_proof(edit self) fails NotAtDoor {
+  weakens "The kicker valve can open, and the trap fill, with no proof that its door is shut."
+
+  if @step is not :purge | :close_door or @positions.was_issued(:lock_door) { fail NotAtDoor {} }
+  @is_bypassed = true
+}
+
 // Gives up the run. Keep advancing it until it has ended, since that's what isolates the trap.
 // If it has already been aborted or has ended, this does nothing.
 pub fn Run.abort(edit self, reason: AbortReason) {
@@ -123,17 +145,22 @@ fn Run.hazard(self, reading: Reading) -> AbortReason? {
 
   is_door_free = @positions.was_issued(:unlock_door) or @positions.is_under_way(:lock_door)
   if is_door_free and not reading.is_vented(@limits) { return :pressure_at_door }
-  if @positions.was_issued(:lock_door) and reading.door is not :shut { return :door_not_shut }
+  if @positions.was_issued(:lock_door) and not @takes_door_as_shut(reading) {
+    return :door_not_shut
+  }
+
   none
 }
+
+fn Run.takes_door_as_shut(self, reading: Reading) -> Bool { @is_bypassed or reading.door is :shut }
 
 // Returns the first thing that the current step still needs, or none if the step is done. Once
 // the door is locked, it's `hazard` that watches the switch.
 fn Run.remaining_work(self, reading: Reading) -> Action? {
   vented = wait_for(:vented, reading.is_vented(@limits))
   equalized = wait_for(:equalized, reading.is_equalized(@limits))
-  door_shut = wait_for(:door_shut, reading.door is :shut)
-  door_proven = door_shut else wait_for(:door_opened, @has_seen_door_open)
+  door_shut = wait_for(:door_shut, @takes_door_as_shut(reading))
+  door_proven = door_shut else wait_for(:door_opened, @is_bypassed or @has_seen_door_open)
 
   match @step {
     :isolate | :shut_in(_) => @shut_inlets()

@@ -249,3 +249,49 @@ test "a trap is isolated even with every sensor dead" {
   expect run.has_ended()
   expect run.stop() == :aborted(:gauge_fault)
 }
+
+fn Run.accepts_bypass(edit self) -> Bool {
+  @bypass_door_proof() catch _ { return false }
+  true
+}
+
+test "the bypass lets the kicker open past a failed switch, but not before the trap is equalized" {
+  door = each(DoorSwitch.all)
+  var run = unlocked()
+  expect run.accepts(:pig_loaded)
+  expect run.work(Reading { ..vented, door }) == []
+  expect run.accepts_bypass()
+  expect run.work(Reading { ..vented, door }) == [:lock_door, :close(:vent), :open(:equalizer)]
+  expect run.work(Reading { ..pressurized, door })[..2] == [:open(:mainline), :open(:kicker)]
+  expect run.accepts(:pig_launched)
+  _ = run.work(Reading { ..pressurized, door })
+  expect run.is_bypassed
+  expect run.stop() == :completed
+}
+
+test "a check by hand before the purge doesn't outlast the loading" {
+  dead_switch = Reading { ..vented, door: :faulty }
+  var run = Run.start(:launcher, limits)
+  _ = run.work(dead_switch)
+  expect run.accepts_bypass()
+  expect run.work(dead_switch) == [:lock_door, :open(:purge)]
+  expect run.accepts(:purged)
+  expect run.work(dead_switch) == [:close(:purge), :unlock_door]
+  expect run.accepts(:pig_loaded)
+  expect run.work(dead_switch) == []
+  expect run.advance(dead_switch) == :wait(:door_shut)
+  _ = run.stop()
+}
+
+test "the bypass is refused unless the door is about to be locked" {
+  var run = match each(0..4) {
+    0 => Run.start(:launcher, limits)
+    1 => purging()
+    2 => unlocked()
+    else => equalizing()
+  }
+
+  expect not run.accepts_bypass()
+  expect not run.is_bypassed
+  _ = run.stop()
+}
