@@ -163,7 +163,7 @@ fn Run.remaining_work(self, reading: Reading) -> Action? {
   door_proven = door_shut else wait_for(:door_opened, @is_bypassed or @has_seen_door_open)
 
   match @step {
-    :isolate | :shut_in(_) => @shut_inlets()
+    :isolate | :shut_in(_) => @shut_inlets() else @relock(reading) else @wait_for_inlets()
     :vent => @move(:open(:vent)) else vented
     // An aborted run may have left the door open, and purge gas can suffocate the crew.
     :purge => if @is_signed_off {
@@ -204,6 +204,17 @@ fn Run.shut_inlets(self) -> Action? {
     if not @positions.was_issued(:close(valve)) { return :move(:close(valve)) }
   }
 
+  none
+}
+
+// An abort mustn't leave an unlock to finish later, or a shut door free to be opened on a trap that
+// may be filling. The run doesn't wait for this lock, since the trap is isolated without it.
+fn Run.relock(self, reading: Reading) -> Action? {
+  is_free = @positions.lock is :opening or (@positions.lock is :open and reading.door is :shut)
+  if is_free { :move(:lock_door) } else { none }
+}
+
+fn Run.wait_for_inlets(self) -> Action? {
   for valve in valves.inlets {
     if not @positions.is_done(:close(valve)) { return :wait(:confirmation(:moved(:close(valve)))) }
   }

@@ -217,7 +217,7 @@ test "an abort shuts a valve that's still opening, and refuses its late confirma
 
 test "pressure behind an unlocked door aborts the run, and leaves the vent open" {
   var run = if each(true, false) { unlocked() } else { at_open_door() }
-  expect run.work(Reading { ..vented, trap: 50 }) == isolation
+  expect run.work(Reading { ..vented, door: :open, trap: 50 }) == isolation
   expect run.positions.vent == :open
   expect run.stop() == :aborted(:pressure_at_door)
 }
@@ -294,4 +294,19 @@ test "the bypass is refused unless the door is about to be locked" {
   expect not run.accepts_bypass()
   expect not run.is_bypassed
   _ = run.stop()
+}
+
+test "an abort locks an unlocked door that's still shut" {
+  var run = unlocked()
+  expect run.work(Reading { ..vented, trap: 50 }) == isolation + [:lock_door]
+  expect run.stop() == :aborted(:pressure_at_door)
+}
+
+test "an abort takes back an unlock that's still under way" {
+  var run = purging()
+  expect run.accepts(:purged)
+  expect run.work(pressurized) == [:close(:purge)]
+  expect run.advance(vented) == :move(:unlock_door)
+  expect run.work(Reading { ..pressurized, door: each(DoorSwitch.all) }) == isolation + [:lock_door]
+  expect run.stop() == :aborted(:pressure_at_door)
 }

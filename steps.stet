@@ -48,6 +48,7 @@ pub fn Step.next(self, trap: Trap) -> Step {
 // The sequencer doesn't consult this list. Its claims hold it to the list instead.
 pub fn Step.allows(self, command: Command) -> Bool {
   match self {
+    :shut_in(:aborted(_)) if command is :lock_door => true
     :isolate | :shut_in(_) => command is :close(:kicker | :equalizer | :mainline | :purge)
     :vent => command is :open(:vent)
     :purge => command is :lock_door | :open(:purge) | :close(:purge)
