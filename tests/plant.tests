@@ -1,0 +1,149 @@
+// Runs the sequencer against a simulated trap with slow valves, and checks the trap itself for
+// harm. The simulation sees only the package's actions, and never what a run believes about the
+// valves.
+
+import pigtrap { Action, Command, DoorSwitch, Event, Limits, Outcome, Reading, Run, Trap, Valve }
+
+const limits = Limits { venting_limit: 50, equalizing_tolerance: 500 }
+const line_pressure: i32 = 60_000
+const line_valves: [Valve; 3] = [:kicker, :equalizer, :mainline]
+
+type Mishap = stop_button | switch_reads_open | switch_dies | gauge_dies | stray(Event)
+type Scan = Int where 0 <= it < 120
+type Delay = Int where 0 <= it <= 3
+
+// It begins on line, as another controller might have left it.
+type Plant {
+  valve_delay: Delay,
+  open_valves: Set<Valve> = Set.of([Valve.kicker, Valve.mainline]),
+  moving: List<Command> = [],
+  pressure: i32 = line_pressure,
+  holds_product: Bool = true,
+  is_locked: Bool = true,
+  is_door_open: Bool = false,
+  stuck_switch: DoorSwitch? = none,
+  is_gauge_dead: Bool = false,
+  pigs_passed: Int = 0,
+}
+
+fn Plant.reading(self) -> Reading {
+  door = @stuck_switch else if @is_door_open { DoorSwitch.open } else { DoorSwitch.shut }
+  Reading { door, trap: if @is_gauge_dead { -25_000 } else { @pressure }, line: line_pressure }
+}
+
+fn Plant.is_open_to_line(self) -> Bool { line_valves.any(valve => @open_valves.has(valve)) }
+
+fn Plant.is_isolated(self) -> Bool { not @is_open_to_line() and not @open_valves.has(:purge) }
+
+fn Plant.carry_out(edit self, command: Command) {
+  match command {
+    :open(valve) => {
+      if valve is :kicker | :mainline { expect (@pressure - line_pressure).abs() <= 500 }
+      @open_valves.add(valve)
+    }
+    :close(valve) => _ = @open_valves.swap_remove(valve)
+    :lock_door => @is_locked = true
+    :unlock_door => {
+      expect @pressure < 50 and @open_valves.has(:vent) and not @holds_product
+      @is_locked = false
+    }
+  }
+}
+
+fn Plant.flow(edit self) {
+  expect @is_isolated() or (@is_locked and not @is_door_open)
+  expect not (@is_open_to_line() and @open_valves.has(:vent))
+
+  if @is_open_to_line() {
+    @pressure = line_pressure - (line_pressure - @pressure) / 4
+    @holds_product = true
+  } else if @open_valves.has(:vent) {
+    @pressure /= 4
+    if @open_valves.has(:purge) { @holds_product = false }
+  }
+}
+
+// Plays the control system and the crew.
+fn Plant.respond(edit self, edit run: Run, action: Action) {
+  match action {
+    :move(command) => @moving.push(command)
+    :wait(:door_shut) if @is_door_open => @is_door_open = false
+    :wait(:door_shut | :door_opened) => {
+      expect @stuck_switch is not none
+      @is_door_open = false
+      run.bypass_door_proof() catch _ { panic("the bypass was refused at the door") }
+    }
+    :wait(:confirmation(:pig_loaded | :pig_unloaded)) if not @is_door_open => {
+      expect not @is_locked
+      @is_door_open = true
+    }
+    :wait(:confirmation(:moved(_)) | :vented | :equalized) | :step_done => {}
+    :wait(:confirmation(event)) => {
+      if event is :pig_launched | :pig_received {
+        expect @open_valves.has(:kicker) and @open_valves.has(:mainline)
+        @pigs_passed += 1
+      }
+
+      run.confirm(event) catch _ { panic("an awaited event was refused") }
+    }
+  }
+}
+
+fn Plant.suffer(edit self, edit run: Run, mishap: Mishap) {
+  match mishap {
+    :stop_button => run.abort(:operator_stop)
+    :switch_reads_open => @stuck_switch = :open
+    :switch_dies => @stuck_switch = :faulty
+    :gauge_dies => @is_gauge_dead = true
+    // No sequencer could tell a false confirmation that it's waiting for from a true one.
+    :stray(event) => if not run.awaits(event) { expect run.confirm(event) fails _ }
+  }
+}
+
+fn Plant.operate(edit self, trap: Trap, mishaps: [(Scan, Mishap)]) -> Outcome {
+  var run = Run.start(trap, limits), scan = 0
+  while not run.has_ended() {
+    expect scan < 500
+    for (at, mishap) in mishaps {
+      if at == scan { @suffer(edit run, mishap) }
+    }
+
+    @respond(edit run, run.advance(@reading()))
+    if scan % (@valve_delay + 1) == 0 and not @moving.is_empty() {
+      command = @moving.remove(0)
+      @carry_out(command)
+      run.confirm(:moved(command)) catch _ {}  // An abort may have overtaken the command.
+    }
+
+    @flow()
+    scan += 1
+  }
+
+  expect @is_isolated() and not @moving.any(command => command is :open(_) | :unlock_door)
+  run.finish()
+}
+
+test "a healthy trap passes one pig on every run" {
+  var plant = Plant { valve_delay: each(0..=3) }
+  trap = each(Trap.all)
+  for _ in 0..3 { expect plant.operate(trap, []) == :completed }
+  expect plant.pigs_passed == 3
+}
+
+test "a run that's stopped at any moment leaves a trap that the next run can use" {
+  var plant = Plant { valve_delay: each(0..=3) }
+  outcome = plant.operate(:launcher, [(each(0..120), :stop_button)])
+  expect outcome == :aborted(:operator_stop) or plant.pigs_passed == 1
+  expect plant.operate(:launcher, []) == :completed
+}
+
+test "no mishaps harm the trap, and only a dead gauge stops the next run" (
+  trap: Trap,
+  valve_delay: Delay,
+  mishaps: List<(Scan, Mishap)>,
+) {
+  var plant = Plant { valve_delay }
+  _ = plant.operate(trap, mishaps)
+  expect plant.operate(trap, [])
+    == if plant.is_gauge_dead { :aborted(:gauge_fault) } else { :completed }
+}
