@@ -7,6 +7,7 @@ import ./steps
 import ./valves
 
 must not panic
+must terminate
 
 pub type Millibars = sensors.Millibars
 pub type DoorSwitch = sensors.DoorSwitch
@@ -58,12 +59,75 @@ pub unique type Run {
   // Whether the event that ends the current step has been confirmed.
   is_signed_off: Bool = false,
 } must finish
+  claim @has_positions_for_step()
+  // Only the bypass sets the door switch aside.
+  claim every pub method except [bypass_door_proof] {
+    if @is_bypassed { old @is_bypassed }
+  }
+  // The site's limits stay as they were given.
+  claim every pub method { @limits == old @limits and @trap == old @trap }
 
-pub fn Run.start(trap: Trap, limits: Limits) -> Run { Run { trap, limits } }
+pub fn Run.start(trap: Trap, limits: Limits) -> Run {
+  claim result.trap == trap and result.limits == limits and result.step is :isolate
+  claim result.positions == Positions {}
+    and not result.is_bypassed
+    and not result.has_seen_door_open
+
+  Run { trap, limits }
+}
 
 // Takes a fresh reading, and says what to do next. Call it on every scan, even while the run is
 // waiting, since this is also where a dangerous reading aborts the run.
 pub fn Run.advance(edit self, reading: Reading) -> Action {
+  // Every command is allowed from the current step, and the only shortcut is an abort.
+  claim if result is :move(command) { @step.allows(command) }
+  claim @step == old @step or @step == (old @step).next(@trap) or @step is :shut_in(:aborted(_))
+
+  // The door unlocks only on a vented trap, and then needs to be proved shut afresh.
+  claim if result is :move(:unlock_door) {
+    reading.trap is some(trap)
+      and -1100 < trap < @limits.venting_limit
+      and @positions.vent is :open
+      and @positions.is_isolated()
+      and not @is_bypassed
+      and not @has_seen_door_open
+  }
+
+  // The kicker opens only on an equalized trap whose door is proven shut, unless that's bypassed.
+  claim if result is :move(:open(:kicker | :mainline)) {
+    reading.trap is some(trap)
+      and reading.line is some(line)
+      and line - @limits.equalizing_tolerance <= trap <= line + @limits.equalizing_tolerance
+  }
+
+  claim if result is :move(:open(:kicker | :mainline | :equalizer)) {
+    @is_bypassed or (reading.door is :shut and @has_seen_door_open)
+  }
+
+  claim if @has_seen_door_open and not old @has_seen_door_open {
+    reading.door is :open and old @positions.lock is :opening | :open
+  }
+
+  // Nothing is let in behind an unlocked door, and the line is never opened to the vent.
+  claim if result is :move(:open(valve)) and valve is not :vent {
+    @positions.lock is :shut and (@is_bypassed or reading.door is :shut)
+  }
+
+  claim if result is :move(:open(:kicker | :mainline | :equalizer)) { @positions.vent is :shut }
+  claim if result is :move(:open(:vent)) { @positions.is_isolated() }
+
+  // The run never believes in a move that it didn't issue, or that wasn't confirmed.
+  claim if result is :move(command) { @positions.is_under_way(command) }
+  claim every command: Command {
+    if @positions.is_under_way(command) {
+      result == :move(command) or (old @positions).is_under_way(command)
+    }
+  }
+
+  claim every command: Command {
+    if @positions.is_done(command) { (old @positions).is_done(command) }
+  }
+
   if reading.door is :open and @positions.was_issued(:unlock_door) { @has_seen_door_open = true }
   if @hazard(reading) is some(reason) { @abort(reason) }
 
@@ -85,6 +149,16 @@ pub fn Run.advance(edit self, reading: Reading) -> Action {
 
 // Tells the run that an event has happened. An early or stale one is refused, and changes nothing.
 pub fn Run.confirm(edit self, event: Event) fails NotAwaited {
+  claim succeeds == (old self).awaits(event)
+  claim if fails { identical(self, old self) }
+  claim @step == old @step and @has_seen_door_open == old @has_seen_door_open
+  claim if succeeds and event is :moved(command) {
+    (old @positions).is_under_way(command)
+      and @positions == (old @positions).after_confirming(command)
+  } else {
+    @positions == old @positions
+  }
+
   if not @awaits(event) { fail NotAwaited { event } }
   if event is :moved(command) {
     @positions = @positions.after_confirming(command)
@@ -112,6 +186,8 @@ pub fn Run.awaits(self, event: Event) -> Bool {
 // hold.
 pub restricted fn Run.bypass_door_proof(edit self) fails NotAtDoor {
   weakens "The kicker valve can open, and the trap fill, with no proof that its door is shut."
+  claim if succeeds { @is_bypassed and @step is :purge | :close_door }
+  claim identical(self, Run { ..old self, is_bypassed: succeeds or old @is_bypassed })
 
   if @step is not :purge | :close_door or @positions.was_issued(:lock_door) { fail NotAtDoor {} }
   @is_bypassed = true
@@ -120,6 +196,12 @@ pub restricted fn Run.bypass_door_proof(edit self) fails NotAtDoor {
 // Gives up the run. Keep advancing it until it has ended, since that's what isolates the trap.
 // If it has already been aborted or has ended, this does nothing.
 pub fn Run.abort(edit self, reason: AbortReason) {
+  claim if old @step is :shut_in(:aborted(_)) | :ended(_) {
+    identical(self, old self)
+  } else {
+    @step == :shut_in(:aborted(reason))
+  }
+
   if @step is :shut_in(:aborted(_)) | :ended(_) { return }
   @step = :shut_in(:aborted(reason))
 
@@ -132,6 +214,7 @@ pub fn Run.has_ended(self) -> Bool { @step is :ended(_) }
 // This is the only way to be rid of a run.
 pub fn Run.finish(take self) -> Outcome {
   proved require @has_ended()
+  claim old @step == :ended(result) and (old @positions).is_isolated()
 
   Run { step, .. } = take self
   :ended(outcome) = step else panic("a run was finished before its trap was isolated")
@@ -220,4 +303,37 @@ fn Run.wait_for_inlets(self) -> Action? {
   }
 
   none
+}
+
+// What each step can rely on the steps before it to have done.
+spec fn Run.has_positions_for_step(self) -> Bool {
+  Positions { kicker, equalizer, mainline, purge, vent, lock } = @positions
+  is_off_line = kicker is :shut and equalizer is :shut and mainline is :shut
+  is_isolated = is_off_line and purge is :shut
+  is_door_proven = @is_bypassed or @has_seen_door_open
+  is_sealed = lock is :shut and is_door_proven and purge is :shut
+
+  match @step {
+    :isolate => lock is :unknown and not @has_seen_door_open
+    :vent => lock is :unknown and not @has_seen_door_open and is_isolated
+    :purge => is_off_line
+      and vent is :open
+      and not @has_seen_door_open
+      and (lock is :shut or (lock is :unknown | :closing and purge is :shut and not @is_signed_off))
+    :load | :unload => is_isolated
+      and vent is :open
+      and if lock is :shut {
+        not @has_seen_door_open
+      } else {
+        lock is :opening | :open and not @is_bypassed
+      }
+    :close_door => is_isolated
+      and vent is :open
+      and (lock is :open or (lock is :closing | :shut and is_door_proven))
+    :equalize => is_sealed
+    :kick => is_sealed and vent is :shut
+    :shut_in(:completed) => is_sealed
+    :shut_in(:aborted(_)) => true
+    :ended(_) => is_isolated
+  }
 }
