@@ -57,7 +57,7 @@ pub unique type Run {
   // Whether the crew's word stands in for the door switch.
   pub readonly is_bypassed: Bool = false,
   // Whether the event that ends the current step has been confirmed.
-  is_signed_off: Bool = false,
+  pub readonly is_signed_off: Bool = false,
 } must finish
   claim @has_positions_for_step()
   // Only the bypass sets the door switch aside.
