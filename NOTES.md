@@ -14,3 +14,16 @@
 4. Every command is one that the current step allows, and purge is never skipped after a vent.
 5. A run can't be dropped. It ends completed or in a named abort, and either way the trap is isolated.
 6. Only the marked bypass stands in for the door switch, and a site that bans it can't build a program that calls it.
+
+## Other rules
+- A pressure of -1100 millibars or less is a gauge fault, since no vacuum is that deep. A fault in either gauge aborts the run.
+- A trap at exactly the venting limit isn't vented, and one that's exactly the tolerance from the line is equalized.
+- The venting limit has to be above 0, and the tolerance can't be negative. Neither has an upper bound, so the site answers for them.
+- The purge valve opens only while the trap is below the venting limit.
+- An event that the run isn't waiting for is refused with `NotAwaited`, and isn't remembered. So a pig signaller's pulse has to be held until the run asks for it.
+- The bypass is refused with `NotAtDoor` unless the step is `purge` or `close_door` and the lock hasn't been commanded yet. A switch that fails after that aborts the run.
+- An abort commands all four inlets shut again, all before it waits for any, and leaves the vent as it is. While one isn't confirmed shut, the run doesn't end.
+- An abort locks a door that it had unlocked, if the switch reads shut or the unlock isn't confirmed yet. It doesn't wait for that lock.
+- A second abort keeps the first one's reason. An abort after the pig has passed, but before the trap is isolated, still ends the run as aborted.
+- Before the purge, a switch that reads shut is believed, since the run hasn't yet had the chance to see it open.
+- A run moves only its trap's own valves. Sending the line's flow through the trap, and having just one run at a time for each trap, are left to the control system.
