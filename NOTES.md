@@ -18,7 +18,7 @@
 ## Other rules
 - A pressure of -1100 millibars or less is a gauge fault, since no vacuum is that deep. A fault in either gauge aborts the run.
 - A trap at exactly the venting limit isn't vented, and one that's exactly the tolerance from the line is equalized.
-- The venting limit has to be above 0, and the tolerance can't be negative. Neither has an upper bound, so the site answers for them.
+- Neither the venting limit nor the tolerance has an upper bound, so the site answers for them.
 - The purge valve opens only while the trap is below the venting limit.
 - An event that the run isn't waiting for is refused with `NotAwaited`, and isn't remembered. So a pig signaller's pulse has to be held until the run asks for it.
 - The bypass is refused with `NotAtDoor` unless the step is `purge` or `close_door` and the lock hasn't been commanded yet. A switch that fails after that aborts the run.

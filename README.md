@@ -39,7 +39,7 @@ fn launch() -> Outcome {
 }
 ```
 
-- **Pressures are in millibars above the air outside,** so a vented trap reads about 0. Pass `none` for a gauge that has failed. The limits above are only examples.
+- **Pressures are in millibars above the air outside,** so a vented trap reads about 0. Pass `none` for a gauge that has failed. The limits above are only examples. Building a `Limits` panics unless its venting limit is above 0 and its tolerance is 0 or more.
 - **Call `advance` on every scan,** even while the run waits, since that's when it looks for danger.
 - **Each command is issued once.** Confirm it with `:moved(command)` when the part is in position.
 - **The package has no clock.** If a wait lasts too long, call `abort` with `:timed_out`, `:valve_fault`, `:lock_fault` or `:pig_stuck`.
@@ -78,13 +78,14 @@ These hold for any readings and any order of calls. They're about the moment at 
 - The door is unlocked only when the trap reads below the venting limit, the vent is open and the trap is isolated.
 - The kicker and the mainline valve open only when the trap reads within the tolerance of the line. They and the equalizer open only when the door is proven shut, unless the bypass has been used since the door was unlocked.
 - No valve but the vent opens unless the door is locked. The trap is opened to the line only with the vent shut, and the vent only with the trap isolated.
-- A run that has ended has its trap isolated. If the valves move, an abort gets there under its own name, whatever the sensors read.
+- A run that has ended has its trap isolated. If the valves move, an abort gets there whatever the sensors read, and the outcome names the first abort's reason.
+- From `vent` to `kick`, a run aborts at once if a pressure is missing, if the trap reaches the venting limit while the run has the door unlocked, or if a door that it has locked stops reading shut without the bypass.
 - No call panics or runs forever, given that `finish` is called only on a run that has ended.
 
 ## What's only tested
 
 - That a healthy trap completes its run, with the commands in the order above, and that a new run can follow an abort at any moment. These run against a simulated trap with slow valves and failing sensors.
-- That a run aborts by itself on the three dangers above, and that an abort locks a door that's still shut.
+- Which reason a run gives when it aborts by itself, that an impossible pressure is a gauge fault, and that an abort locks a door that's still shut.
 - That a program can't be built if it drops a run, reuses one or calls a bypass that it has banned.
 
 The package believes what it's told. It can't detect a gauge that's stuck at a plausible pressure, a false confirmation, or a switch that sticks at "shut" after reading open. It doesn't replace a trap's mechanical door interlock.

@@ -64,6 +64,12 @@ pub unique type Run {
   claim every pub method except [bypass_door_proof] {
     if @is_bypassed { old @is_bypassed }
   }
+  // A part counts as in position only once its move has been confirmed.
+  claim every pub method except [confirm] {
+    every command: Command {
+      if @positions.is_done(command) { (old @positions).is_done(command) }
+    }
+  }
   // The site's limits stay as they were given.
   claim every pub method { @limits == old @limits and @trap == old @trap }
 
@@ -79,9 +85,15 @@ pub fn Run.start(trap: Trap, limits: Limits) -> Run {
 // Takes a fresh reading, and says what to do next. Call it on every scan, even while the run is
 // waiting, since this is also where a dangerous reading aborts the run.
 pub fn Run.advance(edit self, reading: Reading) -> Action {
+  spec is_working = old @step is not :isolate | :shut_in(_) | :ended(_)
+
   // Every command is allowed from the current step, and the only shortcut is an abort.
   claim if result is :move(command) { @step.allows(command) }
-  claim @step == old @step or @step == (old @step).next(@trap) or @step is :shut_in(:aborted(_))
+  claim if result is :step_done {
+    @step == (old @step).next(@trap)
+  } else {
+    @step == old @step or (is_working and @is_aborting())
+  }
 
   // The door unlocks only on a vented trap, and then needs to be proved shut afresh.
   claim if result is :move(:unlock_door) {
@@ -116,7 +128,7 @@ pub fn Run.advance(edit self, reading: Reading) -> Action {
   claim if result is :move(:open(:kicker | :mainline | :equalizer)) { @positions.vent is :shut }
   claim if result is :move(:open(:vent)) { @positions.is_isolated() }
 
-  // The run never believes in a move that it didn't issue, or that wasn't confirmed.
+  // A move is under way only if it was issued.
   claim if result is :move(command) { @positions.is_under_way(command) }
   claim every command: Command {
     if @positions.is_under_way(command) {
@@ -124,8 +136,14 @@ pub fn Run.advance(edit self, reading: Reading) -> Action {
     }
   }
 
-  claim every command: Command {
-    if @positions.is_done(command) { (old @positions).is_done(command) }
+  // A dangerous reading aborts the run at once.
+  claim if is_working and (reading.trap is none or reading.line is none) { @is_aborting() }
+  claim if is_working and old @positions.lock is :opening | :open | :closing {
+    @is_aborting() or (reading.trap is some(trap) and -1100 < trap < @limits.venting_limit)
+  }
+
+  claim if is_working and old @positions.lock is :closing | :shut {
+    @is_aborting() or reading.door is :shut or old @is_bypassed
   }
 
   if reading.door is :open and @positions.was_issued(:unlock_door) { @has_seen_door_open = true }
@@ -152,11 +170,15 @@ pub fn Run.confirm(edit self, event: Event) fails NotAwaited {
   claim succeeds == (old self).awaits(event)
   claim if fails { identical(self, old self) }
   claim @step == old @step and @has_seen_door_open == old @has_seen_door_open
-  claim if succeeds and event is :moved(command) {
-    (old @positions).is_under_way(command)
-      and @positions == (old @positions).after_confirming(command)
-  } else {
-    @positions == old @positions
+  claim if succeeds and event is :moved(command) { @positions.is_done(command) }
+  claim every command: Command {
+    if @positions.is_done(command) and not (old @positions).is_done(command) {
+      event == :moved(command) and (old @positions).is_under_way(command)
+    }
+  }
+
+  claim every command: Command {
+    if @positions.is_under_way(command) { (old @positions).is_under_way(command) }
   }
 
   if not @awaits(event) { fail NotAwaited { event } }
@@ -200,6 +222,10 @@ pub fn Run.abort(edit self, reason: AbortReason) {
     identical(self, old self)
   } else {
     @step == :shut_in(:aborted(reason))
+  }
+
+  claim every command: Command {
+    if @positions.is_under_way(command) { (old @positions).is_under_way(command) }
   }
 
   if @step is :shut_in(:aborted(_)) | :ended(_) { return }
@@ -304,6 +330,8 @@ fn Run.wait_for_inlets(self) -> Action? {
 
   none
 }
+
+spec fn Run.is_aborting(self) -> Bool { @step is :shut_in(:aborted(_)) }
 
 // What each step can rely on the steps before it to have done.
 spec fn Run.has_positions_for_step(self) -> Bool {
