@@ -105,6 +105,11 @@ pub fn Run.advance(edit self, reading: Reading) -> Action {
       and not @has_seen_door_open
   }
 
+  // Purge gas is let only into a vented trap, or the product could flow back up its line.
+  claim if result is :move(:open(:purge)) {
+    reading.trap is some(trap) and -1100 < trap < @limits.venting_limit and @positions.vent is :open
+  }
+
   // The kicker opens only on an equalized trap whose door is proven shut, unless that's bypassed.
   claim if result is :move(:open(:kicker | :mainline)) {
     reading.trap is some(trap)

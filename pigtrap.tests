@@ -100,6 +100,16 @@ test "the purge waits until the trap is below the venting limit" {
   _ = run.stop()
 }
 
+test "the pressure is checked again just before the purge valve opens" {
+  var run = Run.start(each(Trap.all), limits)
+  _ = run.work(Reading { ..vented, door: :open })
+  expect run.advance(vented) == :move(:lock_door)
+  expect run.accepts(:moved(:lock_door))
+  expect run.advance(Reading { ..vented, trap: each(50, 60_000) }) == :wait(:vented)
+  expect run.advance(Reading { ..vented, trap: 49 }) == :move(:open(:purge))
+  _ = run.stop()
+}
+
 test "a trap that's already empty is still vented and purged" {
   var run = Run.start(each(Trap.all), limits)
   expect run.work(vented) == isolation + [:open(:vent), :lock_door, :open(:purge)]
