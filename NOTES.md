@@ -17,6 +17,7 @@
 
 ## Other rules
 - A pressure of -1100 millibars or less is a gauge fault, since no vacuum is that deep. A fault in either gauge aborts the run.
+- If one reading shows several dangers, the abort names a gauge fault first, then pressure at the door, and then a door that isn't shut.
 - A trap at exactly the venting limit isn't vented, and one that's exactly the tolerance from the line is equalized.
 - Neither the venting limit nor the tolerance has an upper bound, so the site answers for them.
 - The purge valve opens only while the trap is below the venting limit.

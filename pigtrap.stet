@@ -114,6 +114,8 @@ pub fn Run.advance(edit self, reading: Reading) -> Action {
   claim if result is :move(:open(:kicker | :mainline)) {
     reading.trap is some(trap)
       and reading.line is some(line)
+      and is_possible(trap)
+      and is_possible(line)
       and line - @limits.equalizing_tolerance <= trap <= line + @limits.equalizing_tolerance
   }
 
@@ -141,14 +143,21 @@ pub fn Run.advance(edit self, reading: Reading) -> Action {
     }
   }
 
-  // A dangerous reading aborts the run at once.
-  claim if is_working and (reading.trap is none or reading.line is none) { @is_aborting() }
-  claim if is_working and old @positions.lock is :opening | :open | :closing {
-    @is_aborting() or (reading.trap is some(trap) and -1100 < trap < @limits.venting_limit)
-  }
-
-  claim if is_working and old @positions.lock is :closing | :shut {
-    @is_aborting() or reading.door is :shut or old @is_bypassed
+  // A dangerous reading aborts the run at once and by name, and no other reading does.
+  claim if is_working {
+    if not is_possible(reading.trap) or not is_possible(reading.line) {
+      @step is :shut_in(:aborted(:gauge_fault))
+    } else if old @positions.lock is :opening | :open | :closing
+        and reading.trap is some(trap)
+        and trap >= @limits.venting_limit {
+      @step is :shut_in(:aborted(:pressure_at_door))
+    } else if old @positions.lock is :closing | :shut
+        and reading.door is not :shut
+        and not old @is_bypassed {
+      @step is :shut_in(:aborted(:door_not_shut))
+    } else {
+      not @is_aborting()
+    }
   }
 
   if reading.door is :open and @positions.was_issued(:unlock_door) { @has_seen_door_open = true }
@@ -334,6 +343,11 @@ fn Run.wait_for_inlets(self) -> Action? {
   }
 
   none
+}
+
+// The claims have their own test of a gauge, so that a slip in the code's can't change them too.
+spec fn is_possible(pressure: Millibars?) -> Bool {
+  pressure is some(millibars) and millibars > -1100
 }
 
 spec fn Run.is_aborting(self) -> Bool { @step is :shut_in(:aborted(_)) }

@@ -253,6 +253,19 @@ test "a gauge with a broken wire doesn't pass for a vented trap" {
   expect run.stop() == :aborted(:gauge_fault)
 }
 
+test "two broken gauges that agree don't pass for an equalized trap" {
+  broken: Millibars = each(-25_000, -1100)
+  var run = equalizing(each(Trap.all))
+  expect run.advance(pressurized) == :step_done
+  if each(true, false) {
+    expect run.advance(pressurized) == :move(:open(:mainline))
+    expect run.accepts(:moved(:open(:mainline)))
+  }
+
+  expect run.work(Reading { door: :shut, trap: broken, line: broken }) == isolation
+  expect run.stop() == :aborted(:gauge_fault)
+}
+
 test "a trap is isolated even with every sensor dead" {
   var run = equalizing()
   expect run.work(Reading { door: :faulty, trap: none, line: none }) == isolation
