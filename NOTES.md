@@ -26,5 +26,6 @@
 - An abort commands all four inlets shut again, all before it waits for any, and leaves the vent as it is. While one isn't confirmed shut, the run doesn't end.
 - An abort locks a door that it had unlocked, if the switch reads shut or the unlock isn't confirmed yet. It doesn't wait for that lock.
 - A second abort keeps the first one's reason. An abort after the pig has passed, but before the trap is isolated, still ends the run as aborted.
+- A switch that reads open counts toward the door's proof from the scan after the unlock is commanded, even if the unlock isn't confirmed yet. The door can move before that confirmation arrives, and the reading shows just as well that the switch isn't stuck.
 - Before the purge, a switch that reads shut is believed, since the run hasn't yet had the chance to see it open.
 - A run moves only its trap's own valves. Sending the line's flow through the trap, and having just one run at a time for each trap, are left to the control system.

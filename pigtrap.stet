@@ -64,6 +64,8 @@ pub unique type Run {
   claim every pub method except [bypass_door_proof] {
     if @is_bypassed { old @is_bypassed }
   }
+  // Only a reading shows that the switch isn't stuck.
+  claim every pub method except [advance] { @has_seen_door_open == old @has_seen_door_open }
   // A part counts as in position only once its move has been confirmed.
   claim every pub method except [confirm] {
     every command: Command {
@@ -123,9 +125,9 @@ pub fn Run.advance(edit self, reading: Reading) -> Action {
     @is_bypassed or (reading.door is :shut and @has_seen_door_open)
   }
 
-  claim if @has_seen_door_open and not old @has_seen_door_open {
-    reading.door is :open and old @positions.lock is :opening | :open
-  }
+  // The switch counts as having read open from the unlock's command, and not its confirmation.
+  spec opens_now = reading.door is :open and old @positions.lock is :opening | :open
+  claim @has_seen_door_open == (old @has_seen_door_open or opens_now)
 
   // Nothing is let in behind an unlocked door, and the line is never opened to the vent.
   claim if result is :move(:open(valve)) and valve is not :vent {
@@ -183,7 +185,7 @@ pub fn Run.advance(edit self, reading: Reading) -> Action {
 pub fn Run.confirm(edit self, event: Event) fails NotAwaited {
   claim succeeds == (old self).awaits(event)
   claim if fails { identical(self, old self) }
-  claim @step == old @step and @has_seen_door_open == old @has_seen_door_open
+  claim @step == old @step
   claim if succeeds and event is :moved(command) { @positions.is_done(command) }
   claim every command: Command {
     if @positions.is_done(command) and not (old @positions).is_done(command) {

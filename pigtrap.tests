@@ -83,11 +83,19 @@ fn purging(trap: Trap = :launcher) -> Run {
   run
 }
 
-// Returns a run whose door has just been unlocked.
-fn unlocked(trap: Trap = :launcher) -> Run {
+// Returns a run whose unlock has been commanded, and isn't confirmed yet.
+fn unlocking(trap: Trap = :launcher) -> Run {
   var run = purging(trap)
   expect run.accepts(:purged)
-  expect run.work(vented) == [:close(:purge), :unlock_door]
+  expect run.work(pressurized) == [:close(:purge)]
+  expect run.advance(vented) == :move(:unlock_door)
+  run
+}
+
+// Returns a run whose door has just been unlocked.
+fn unlocked(trap: Trap = :launcher) -> Run {
+  var run = unlocking(trap)
+  expect run.accepts(:moved(:unlock_door))
   run
 }
 
@@ -192,6 +200,32 @@ test "a switch that never read open proves nothing" {
   var run = unlocked()
   expect run.accepts(:pig_loaded)
   expect run.work(Reading { ..vented, door: :faulty }) == []
+  expect run.advance(vented) == :wait(:door_opened)
+  _ = run.stop()
+}
+
+test "a switch that reads open before the unlock is confirmed counts toward the proof" {
+  var run = unlocking()
+  expect run.advance(Reading { ..vented, door: :open })
+    == :wait(:confirmation(:moved(:unlock_door)))
+  expect run.accepts(:moved(:unlock_door))
+  expect run.accepts(:pig_loaded)
+  expect run.work(vented) == [:lock_door, :close(:vent), :open(:equalizer)]
+  _ = run.stop()
+}
+
+test "a switch that read open only before the unlock was commanded proves nothing" {
+  ajar = Reading { ..vented, door: :open }
+  var run = Run.start(:launcher, limits)
+  _ = run.work(ajar)
+  expect run.accepts_bypass()
+  expect run.work(ajar) == [:lock_door, :open(:purge)]
+  expect run.accepts(:purged)
+  expect run.work(Reading { ..ajar, trap: 50 }) == [:close(:purge)]
+  expect run.advance(ajar) == :move(:unlock_door)
+  expect run.accepts(:moved(:unlock_door))
+  expect run.accepts(:pig_loaded)
+  expect run.work(vented) == []
   expect run.advance(vented) == :wait(:door_opened)
   _ = run.stop()
 }
@@ -326,10 +360,7 @@ test "an abort locks an unlocked door that's still shut" {
 }
 
 test "an abort takes back an unlock that's still under way" {
-  var run = purging()
-  expect run.accepts(:purged)
-  expect run.work(pressurized) == [:close(:purge)]
-  expect run.advance(vented) == :move(:unlock_door)
+  var run = unlocking()
   expect run.work(Reading { ..pressurized, door: each(DoorSwitch.all) }) == isolation + [:lock_door]
   expect run.stop() == :aborted(:pressure_at_door)
 }
