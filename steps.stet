@@ -33,6 +33,20 @@ pub type Step =
 
 // Returns the step that follows this one, unless the run is aborted.
 pub fn Step.next(self, trap: Trap) -> Step {
+  // Each step has just one way in, so none can be skipped or repeated.
+  claim match result {
+    :isolate | :shut_in(:aborted(_)) => false
+    :vent => self is :isolate
+    :purge => self is :vent
+    :load => self is :purge and trap is :launcher
+    :unload => self is :purge and trap is :receiver
+    :close_door => self is :load | :unload
+    :equalize => self is :close_door
+    :kick => self is :equalize
+    :shut_in(:completed) => self is :kick
+    :ended(outcome) => self == :shut_in(outcome) or self == result
+  }
+
   match self {
     :isolate => :vent
     :vent => :purge
@@ -47,6 +61,20 @@ pub fn Step.next(self, trap: Trap) -> Step {
 
 // The sequencer doesn't consult this list. Its claims hold it to the list instead.
 pub fn Step.allows(self, command: Command) -> Bool {
+  // The same list by command, so that it can't grow by a slip in one place.
+  claim result == match command {
+    :open(:vent) => self is :vent
+    :close(:vent) => self is :equalize
+    :open(:purge) => self is :purge
+    :close(:purge) => self is :isolate | :purge | :shut_in(_)
+    :open(:equalizer) => self is :equalize
+    :close(:equalizer) => self is :isolate | :kick | :shut_in(_)
+    :open(:kicker | :mainline) => self is :kick
+    :close(:kicker | :mainline) => self is :isolate | :shut_in(_)
+    :unlock_door => self is :load | :unload
+    :lock_door => self is :purge | :close_door | :shut_in(:aborted(_))
+  }
+
   match self {
     :shut_in(:aborted(_)) if command is :lock_door => true
     :isolate | :shut_in(_) => command is :close(:kicker | :equalizer | :mainline | :purge)
@@ -57,5 +85,14 @@ pub fn Step.allows(self, command: Command) -> Bool {
     :equalize => command is :close(:vent) | :open(:equalizer)
     :kick => command is :open(:mainline) | :open(:kicker) | :close(:equalizer)
     :ended(_) => false
+  }
+}
+
+// No step may open the trap both to the line and to the air.
+claim every step: Step {
+  if step.allows(:open(:vent)) or step.allows(:unlock_door) {
+    not step.allows(:open(:kicker))
+      and not step.allows(:open(:equalizer))
+      and not step.allows(:open(:mainline))
   }
 }
