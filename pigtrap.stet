@@ -72,6 +72,11 @@ pub unique type Run {
       if @positions.is_done(command) { (old @positions).is_done(command) }
     }
   }
+  // Only a confirmation signs work off, and no other method moves a run on.
+  claim every pub method except [confirm] {
+    if @is_signed_off { old @is_signed_off }
+  }
+  claim every pub method except [advance, abort] { @step == old @step }
   // The site's limits stay as they were given.
   claim every pub method { @limits == old @limits and @trap == old @trap }
 
@@ -95,6 +100,11 @@ pub fn Run.advance(edit self, reading: Reading) -> Action {
     @step == (old @step).next(@trap)
   } else {
     @step == old @step or (is_working and @is_aborting())
+  }
+
+  // A step's work is signed off before the step ends, and that doesn't carry over to the next.
+  claim if result is :step_done {
+    not @is_signed_off and (old @is_signed_off or old @step is not :purge | :load | :unload | :kick)
   }
 
   // The door unlocks only on a vented trap, and then needs to be proved shut afresh.
@@ -185,8 +195,8 @@ pub fn Run.advance(edit self, reading: Reading) -> Action {
 pub fn Run.confirm(edit self, event: Event) fails NotAwaited {
   claim succeeds == (old self).awaits(event)
   claim if fails { identical(self, old self) }
-  claim @step == old @step
   claim if succeeds and event is :moved(command) { @positions.is_done(command) }
+  claim @is_signed_off == (old @is_signed_off or (succeeds and event is not :moved(_)))
   claim every command: Command {
     if @positions.is_done(command) and not (old @positions).is_done(command) {
       event == :moved(command) and (old @positions).is_under_way(command)
@@ -207,6 +217,19 @@ pub fn Run.confirm(edit self, event: Event) fails NotAwaited {
 
 // Whether `confirm` would accept this event now.
 pub fn Run.awaits(self, event: Event) -> Bool {
+  // No work is signed off twice, or before the part that it needs is confirmed open.
+  claim if result and event is not :moved(_) { not @is_signed_off }
+  claim if result {
+    match event {
+      :moved(command) => @positions.is_under_way(command)
+      :purged => @step is :purge and @positions.purge is :open and @positions.vent is :open
+      :pig_loaded => @step is :load and @positions.lock is :open
+      :pig_unloaded => @step is :unload and @positions.lock is :open
+      :pig_launched => @step is :kick and @positions.kicker is :open and @trap is :launcher
+      :pig_received => @step is :kick and @positions.kicker is :open and @trap is :receiver
+    }
+  }
+
   is_due = match event {
     :moved(command) => return @positions.is_under_way(command)
     :purged => @step is :purge and @positions.purge is :open

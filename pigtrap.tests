@@ -189,6 +189,27 @@ test "a run kicks until its pig has passed, and then completes with the trap iso
   expect run.stop() == :completed
 }
 
+test "a pig can't be loaded or unloaded until the unlock is confirmed" {
+  var run = unlocking(each(Trap.all))
+  expect not run.accepts(:pig_loaded) and not run.accepts(:pig_unloaded)
+  _ = run.stop()
+}
+
+test "a pig's signal is refused until the kicker is confirmed open, and isn't remembered" {
+  (trap, passed) = each((Trap.launcher, Event.pig_launched), (Trap.receiver, Event.pig_received))
+  var run = equalizing(trap)
+  expect run.advance(pressurized) == :step_done
+  for valve in [Valve.mainline, :kicker] {
+    expect run.advance(pressurized) == :move(:open(valve))
+    expect run.confirm(passed) fails NotAwaited { event: passed }
+    expect run.accepts(:moved(:open(valve)))
+  }
+
+  expect run.work(pressurized) == [:close(:equalizer)]
+  expect run.advance(pressurized) == :wait(:confirmation(passed))
+  _ = run.stop()
+}
+
 test "the door isn't locked until its switch reads shut" {
   ajar = Reading { ..vented, door: each(DoorSwitch.open, DoorSwitch.faulty) }
   var run = at_open_door()
