@@ -247,7 +247,7 @@ pub fn Run.awaits(self, event: Event) -> Bool {
 // hold.
 pub restricted fn Run.bypass_door_proof(edit self) fails NotAtDoor {
   weakens "The kicker valve can open, and the trap fill, with no proof that its door is shut."
-  claim if succeeds { @is_bypassed and @step is :purge | :close_door }
+  claim succeeds == (@step is :purge | :close_door and @positions.lock is :unknown | :open)
   claim identical(self, Run { ..old self, is_bypassed: succeeds or old @is_bypassed })
 
   if @step is not :purge | :close_door or @positions.was_issued(:lock_door) { fail NotAtDoor {} }

@@ -374,6 +374,14 @@ test "the bypass is refused unless the door is about to be locked" {
   _ = run.stop()
 }
 
+test "the bypass can't excuse a switch that fails once the lock has been commanded" {
+  var run = at_open_door()
+  expect run.advance(vented) == :move(:lock_door)
+  expect not run.accepts_bypass()
+  expect run.work(Reading { ..vented, door: :faulty }) == isolation
+  expect run.stop() == :aborted(:door_not_shut)
+}
+
 test "an abort locks an unlocked door that's still shut" {
   var run = unlocked()
   expect run.work(Reading { ..vented, trap: 50 }) == isolation + [:lock_door]
