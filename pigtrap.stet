@@ -155,6 +155,19 @@ pub fn Run.advance(edit self, reading: Reading) -> Action {
     }
   }
 
+  // An abort waits for nothing until every inlet has its command, and a free door has its lock's.
+  spec is_lock_due =
+    old @positions.lock is :opening or (old @positions.lock is :open and reading.door is :shut)
+
+  claim if @step is :shut_in(_) and result is :move(:lock_door) { is_lock_due }
+  claim if old @step is :shut_in(_) and result is not :move(_) {
+    not is_lock_due
+      and @positions.kicker is :closing | :shut
+      and @positions.equalizer is :closing | :shut
+      and @positions.mainline is :closing | :shut
+      and @positions.purge is :closing | :shut
+  }
+
   // A dangerous reading aborts the run at once and by name, and no other reading does.
   claim if is_working {
     if not is_possible(reading.trap) or not is_possible(reading.line) {
@@ -261,6 +274,7 @@ pub fn Run.abort(edit self, reason: AbortReason) {
     identical(self, old self)
   } else {
     @step == :shut_in(:aborted(reason))
+      and @positions == Positions { vent: old @positions.vent, lock: old @positions.lock }
   }
 
   claim every command: Command {

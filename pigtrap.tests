@@ -393,3 +393,39 @@ test "an abort takes back an unlock that's still under way" {
   expect run.work(Reading { ..pressurized, door: each(DoorSwitch.all) }) == isolation + [:lock_door]
   expect run.stop() == :aborted(:pressure_at_door)
 }
+
+test "an abort doesn't lock a door that may be standing open" {
+  var run = unlocked()
+  run.abort(:operator_stop)
+  expect run.work(Reading { ..vented, door: each(DoorSwitch.open, DoorSwitch.faulty) }) == isolation
+  expect run.stop() == :aborted(:operator_stop)
+}
+
+test "a stuck inlet doesn't keep an abort from locking the door, nor a stuck lock from ending" {
+  var run = unlocked()
+  run.abort(:valve_fault)
+  for command in isolation + [:lock_door] { expect run.advance(vented) == :move(command) }
+  for command in isolation { expect run.accepts(:moved(command)) }
+  expect run.advance(vented) == :step_done
+  expect run.has_ended()
+  expect run.stop() == :aborted(:valve_fault)
+}
+
+test "an abort after the pig has passed shuts every inlet again, and the run isn't completed" {
+  var run = equalizing()
+  _ = run.work(pressurized)
+  expect run.accepts(:pig_launched)
+  expect run.advance(pressurized) == :step_done
+  expect run.advance(pressurized) == :move(:close(:kicker))
+  run.abort(:timed_out)
+  expect run.work(pressurized) == isolation
+  expect run.stop() == :aborted(:timed_out)
+}
+
+test "a run that has ended issues nothing more, and keeps its outcome" (reading: Reading) {
+  var run = unlocked()
+  run.abort(:lock_fault)
+  _ = run.work(Reading { ..vented, door: :open })
+  expect run.advance(reading) == :step_done
+  expect run.stop() == :aborted(:lock_fault)
+}
