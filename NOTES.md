@@ -21,6 +21,7 @@
 - A trap at exactly the venting limit isn't vented, and one that's exactly the tolerance from the line is equalized.
 - Neither the venting limit nor the tolerance has an upper bound, so the site answers for them.
 - The purge valve opens only while the trap is below the venting limit.
+- The kicker opens only once the mainline valve is confirmed open.
 - An event that the run isn't waiting for is refused with `NotAwaited`, and isn't remembered. So a pig signaller's pulse has to be held until the run asks for it.
 - The bypass is refused with `NotAtDoor` unless the step is `purge` or `close_door` and the lock hasn't been commanded yet. A switch that fails after that aborts the run.
 - An abort commands all four inlets shut again, all before it waits for any, and leaves the vent as it is. While one isn't confirmed shut, the run doesn't end.

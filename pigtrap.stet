@@ -147,6 +147,31 @@ pub fn Run.advance(edit self, reading: Reading) -> Action {
   claim if result is :move(:open(:kicker | :mainline | :equalizer)) { @positions.vent is :shut }
   claim if result is :move(:open(:vent)) { @positions.is_isolated() }
 
+  // The pig is never driven against a mainline valve that isn't fully open.
+  claim if result is :move(:open(:kicker)) { @positions.mainline is :open }
+
+  // A run waits only for something that's really missing, and that it would accept.
+  claim if result is :wait(condition) {
+    match condition {
+      :vented => @step is :vent | :purge | :load | :unload
+        and reading.trap is some(trap)
+        and trap >= @limits.venting_limit
+      :equalized => @step is :equalize | :kick
+        and reading.trap is some(trap)
+        and reading.line is some(line)
+        and (trap < line - @limits.equalizing_tolerance
+          or trap > line + @limits.equalizing_tolerance)
+      :door_shut => @step is :purge | :close_door and not @is_bypassed and reading.door is not :shut
+      :door_opened => @step is :close_door and not @is_bypassed and not @has_seen_door_open
+      :confirmation(event) => @awaits(event)
+    }
+  }
+
+  // A command isn't repeated, except by an abort.
+  claim if result is :move(command) and @step == old @step {
+    not (old @positions).is_under_way(command) and not (old @positions).is_done(command)
+  }
+
   // A move is under way only if it was issued.
   claim if result is :move(command) { @positions.is_under_way(command) }
   claim every command: Command {

@@ -270,6 +270,28 @@ test "the pressures are compared again just before the kicker opens" {
   _ = run.stop()
 }
 
+test "each move of the equalizing and the kick is confirmed before the next is issued" {
+  moves: List<(Reading, Command)> = [
+    (vented, :lock_door),
+    (vented, :close(:vent)),
+    (vented, :open(:equalizer)),
+    (pressurized, :open(:mainline)),
+    (pressurized, :open(:kicker)),
+    (pressurized, :close(:equalizer)),
+  ]
+
+  var run = at_open_door()
+  for (reading, command) in moves {
+    var action = run.advance(reading)
+    if action is :step_done { action = run.advance(reading) }
+    expect action == :move(command)
+    expect run.advance(reading) == :wait(:confirmation(:moved(command)))
+    expect run.accepts(:moved(command))
+  }
+
+  _ = run.stop()
+}
+
 test "an abort shuts a valve that's still opening, and refuses its late confirmation" {
   var run = equalizing()
   expect run.advance(pressurized) == :step_done
