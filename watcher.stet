@@ -1,0 +1,92 @@
+// What someone would know of a trap from watching its commands and confirmations, and what they'd
+// call harm. It's here for proved.stet. It shares no code with a run and reads none of its fields,
+// so a slip in how a run keeps track of its valves can't hide from it.
+
+import ./pigtrap { Command, Limits, Reading, Valve }
+
+// A part may be `ajar` from the moment that it's told to open, or to leave the open position.
+pub type State = as_found | shut | ajar | open
+
+// `awaited` is the part's last command, until that's confirmed.
+pub data Part { state: State = :as_found, awaited: Command? = none }
+
+pub data Watcher {
+  valves: [Part; 5] = [Part {}; 5],
+  // This is `open` when the door is unlocked.
+  lock: Part = Part {},
+  // These two start again when the door's unlock is commanded.
+  has_switch_read_open: Bool = false,
+  is_checked_by_hand: Bool = false,
+}
+
+pub fn Watcher.valve(self, valve: Valve) -> Part { @valves[Int(valve)] }
+
+fn Watcher.part(self, command: Command) -> edit Part {
+  if command is :open(valve) | :close(valve) { @valves[Int(valve)] } else { @lock }
+}
+
+pub fn Watcher.see_reading(edit self, reading: Reading) {
+  if reading.door is :open and @lock.state is :ajar | :open { @has_switch_read_open = true }
+}
+
+pub fn Watcher.see_command(edit self, command: Command) {
+  edit part = @part(command)
+  part.awaited = command
+  if command is :open(_) | :unlock_door or part.state is :open { part.state = :ajar }
+
+  if command is :unlock_door {
+    @has_switch_read_open = false
+    @is_checked_by_hand = false
+  }
+}
+
+// Returns false if the part's last command wasn't this one, or had been confirmed already.
+pub fn Watcher.see_confirmation(edit self, command: Command) -> Bool {
+  edit part = @part(command)
+  if part.awaited != command { return false }
+  part = Part { state: if command is :open(_) | :unlock_door { :open } else { :shut } }
+  true
+}
+
+// Whether the sensors make it safe to send this command now.
+pub fn Watcher.permits(self, command: Command, reading: Reading, limits: Limits) -> Bool {
+  if command is :close(_) | :lock_door { return true }
+  trap = reading.trap else return false
+  line = reading.line else return false
+  if min(trap, line) <= -1100 { return false }
+
+  is_vented = trap < limits.venting_limit
+  is_equalized = Int(max(trap, line)) - min(trap, line) <= limits.equalizing_tolerance
+  is_door_shut = @is_checked_by_hand or reading.door is :shut
+  is_door_proven = @is_checked_by_hand or (reading.door is :shut and @has_switch_read_open)
+
+  match command {
+    :unlock_door => is_vented
+    :open(:purge) => is_vented and is_door_shut
+    :open(:equalizer) => is_door_proven
+    :open(:kicker | :mainline) => is_door_proven and is_equalized
+    :open(:vent) | :close(_) | :lock_door => true
+  }
+}
+
+// Whether the parts are safe together, however far each has got with its last command.
+pub fn Watcher.is_safe(self) -> Bool {
+  is_on_line = @may_be_open(:kicker) or @may_be_open(:equalizer) or @may_be_open(:mainline)
+  if is_on_line and @valve(:vent).state is not :shut { return false }
+  if (is_on_line or @may_be_open(:purge)) and @lock.state is not :shut { return false }
+  if @may_be_open(:vent) and not @is_off_line() { return false }
+  @lock.state is :as_found | :shut or (@valve(:vent).state is :open and @is_isolated())
+}
+
+// Whether the trap can be left: it's isolated, and no unlock is still to happen.
+pub fn Watcher.is_at_rest(self) -> Bool { @is_isolated() and @lock.awaited != :unlock_door }
+
+fn Watcher.may_be_open(self, valve: Valve) -> Bool { @valve(valve).state is :ajar | :open }
+
+fn Watcher.is_off_line(self) -> Bool {
+  @valve(:kicker).state is :shut
+    and @valve(:equalizer).state is :shut
+    and @valve(:mainline).state is :shut
+}
+
+fn Watcher.is_isolated(self) -> Bool { @is_off_line() and @valve(:purge).state is :shut }

@@ -1,0 +1,81 @@
+// The proof that a run does no harm is worth only as much as the watcher objects to.
+
+import ./pigtrap { Millibars }
+
+const limits = Limits { venting_limit: 50, equalizing_tolerance: 500 }
+const vented = Reading { door: :shut, trap: 0, line: 60_000 }
+const equalized = Reading { ..vented, trap: 59_500 }
+
+// Returns a watcher that has seen the trap isolated, and then these moves.
+fn after(moves: [Command]) -> Watcher {
+  isolation: List<Command> = [
+    :close(:kicker),
+    :close(:equalizer),
+    :close(:mainline),
+    :close(:purge),
+  ]
+  var watcher = Watcher {}
+  for command in isolation + moves {
+    watcher.see_command(command)
+    expect watcher.see_confirmation(command) and watcher.is_safe()
+  }
+
+  watcher
+}
+
+fn Watcher.objects_to(take self, command: Command) -> Bool {
+  @see_command(command)
+  not @is_safe()
+}
+
+test "an unlocked door needs the vent open and every inlet shut" {
+  inlet = each(Valve.kicker, Valve.equalizer, Valve.mainline, Valve.purge)
+  expect after([:open(:vent), :unlock_door]).objects_to(:open(inlet))
+  expect after([:open(:vent), :unlock_door]).objects_to(:close(:vent))
+  expect after([:close(:vent)]).objects_to(:unlock_door)
+  expect after([:open(:vent), :lock_door, :open(:purge)]).objects_to(:unlock_door)
+}
+
+test "the line needs the vent shut and the door locked" {
+  valve = each(Valve.kicker, Valve.equalizer, Valve.mainline)
+  expect after([:lock_door, :open(:vent)]).objects_to(:open(valve))
+  expect after([:close(:vent)]).objects_to(:open(valve))
+  expect after([:lock_door, :close(:vent), :open(valve)]).objects_to(:open(:vent))
+}
+
+test "a valve isn't shut until its latest command is confirmed" {
+  var watcher = after([:lock_door, :close(:vent)])
+  expect watcher.is_at_rest()
+  watcher.see_command(:open(:kicker))
+  watcher.see_command(:close(:kicker))
+  expect not watcher.see_confirmation(:open(:kicker))
+  expect not watcher.is_at_rest()
+  expect watcher.see_confirmation(:close(:kicker))
+  expect watcher.is_at_rest()
+}
+
+test "the door and the purge valve need a trap that really reads vented" {
+  command = each(Command.unlock_door, Command.open(:purge))
+  trap: Millibars? = each(50, -1100, none)
+  expect after([]).permits(command, vented, limits)
+  expect not after([]).permits(command, Reading { ..vented, trap }, limits)
+}
+
+test "the kicker needs equal pressures, and a switch that read open since the unlock" {
+  var watcher = after([:open(:vent), :lock_door])
+  watcher.see_reading(Reading { ..vented, door: :open })
+  expect not watcher.permits(:open(:kicker), equalized, limits)
+
+  watcher.see_command(:unlock_door)
+  watcher.see_reading(Reading { ..vented, door: :open })
+  expect watcher.permits(:open(:kicker), equalized, limits)
+
+  unsafe = each(
+    Reading { ..equalized, door: :faulty },
+    Reading { ..equalized, trap: 59_499 },
+    Reading { ..equalized, trap: 60_501 },
+    Reading { ..equalized, trap: -25_000, line: -25_000 },
+  )
+
+  expect not watcher.permits(:open(:kicker), unsafe, limits)
+}
