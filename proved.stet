@@ -1,6 +1,8 @@
 // Laws about many calls on one run. This file is only here for its proofs, and can't be imported.
 
-import ./pigtrap { AbortReason, Command, Event, Limits, Position, Reading, Run, Trap }
+import ./pigtrap {
+  AbortReason, Command, Event, Limits, Millibars, Position, Positions, Reading, Run, Step, Trap,
+}
 import ./watcher { Part, Watcher }
 
 pub type Call = advance(Reading) | confirm(Event) | abort(AbortReason) | bypass
@@ -128,4 +130,115 @@ spec fn calls_to_end(run: Run) -> Int {
   at = run.positions
   open_inlets = [at.kicker, at.equalizer, at.mainline, at.purge].count(inlet => inlet is not :shut)
   open_inlets + (if at.lock is :opening | :open { 1 } else { 0 }) + 1
+}
+
+// A trap with working sensors, whose gauge reads `empty` once it's vented and `full` on line.
+pub data HealthyTrap { limits: Limits, empty: Millibars, full: Millibars, line: Millibars }
+  where -1100 < empty < limits.venting_limit
+    and min(full, line) > -1100
+    and (Int(full) - line).abs() <= limits.equalizing_tolerance
+
+fn HealthyTrap.on_line(self) -> Reading { Reading { door: :shut, trap: @full, line: @line } }
+fn HealthyTrap.vented(self) -> Reading { Reading { door: :shut, trap: @empty, line: @line } }
+
+// A run that refused everything would do no harm either. So this takes a new run through a healthy
+// trap. Returns the run, and whether it asked for just what's listed below, in that order.
+pub fn pass_a_pig(trap: Trap, site: HealthyTrap) -> (Run, Bool) {
+  claim result.1 and result.0.step is :ended(:completed)
+
+  var run = Run.start(trap, site.limits)
+  is_as_listed = isolates_and_vents(edit run, site)
+    and purges(edit run, site)
+    and opens_and_shuts_door(edit run, site)
+    and equalizes(edit run, site)
+    and kicks(edit run, site)
+
+  (run, is_as_listed)
+}
+
+// Each stage has its own claim, since one proof of the whole run takes several times as long.
+spec fn is_starting(run: Run, step: Step, site: HealthyTrap) -> Bool {
+  run.step == step and run.limits == site.limits and not run.is_signed_off and not run.is_bypassed
+}
+
+fn isolates_and_vents(edit run: Run, site: HealthyTrap) -> Bool {
+  proved require is_starting(run, :isolate, site) and run.positions == Positions {}
+  claim result and is_starting(run, :purge, site) and run.positions.lock is :unknown
+
+  moves(edit run, site.on_line(), :close(:kicker))
+    and moves(edit run, site.on_line(), :close(:equalizer))
+    and moves(edit run, site.on_line(), :close(:mainline))
+    and moves(edit run, site.on_line(), :close(:purge))
+    and run.advance(site.on_line()) is :step_done
+    and moves(edit run, site.on_line(), :open(:vent))
+    and run.advance(site.vented()) is :step_done
+}
+
+fn purges(edit run: Run, site: HealthyTrap) -> Bool {
+  proved require is_starting(run, :purge, site) and run.positions.lock is :unknown
+  claim result and is_starting(run, Step.purge.next(run.trap), site) and run.positions.lock is :shut
+
+  moves(edit run, site.vented(), :lock_door)
+    and moves(edit run, site.vented(), :open(:purge))
+    and asks_for(edit run, site.vented(), :purged)
+    and moves(edit run, site.vented(), :close(:purge))
+    and run.advance(site.vented()) is :step_done
+}
+
+fn opens_and_shuts_door(edit run: Run, site: HealthyTrap) -> Bool {
+  proved require is_starting(run, Step.purge.next(run.trap), site) and run.positions.lock is :shut
+  claim result and is_starting(run, :equalize, site)
+  claim run.positions.is_isolated() and run.positions.vent is :open
+
+  door_open = Reading { ..site.vented(), door: :open }
+  handled: Event = if run.trap is :launcher { :pig_loaded } else { :pig_unloaded }
+  moves(edit run, site.vented(), :unlock_door)
+    and asks_for(edit run, door_open, handled)
+    and run.advance(door_open) is :step_done
+    and moves(edit run, site.vented(), :lock_door)
+    and run.advance(site.vented()) is :step_done
+}
+
+fn equalizes(edit run: Run, site: HealthyTrap) -> Bool {
+  proved require is_starting(run, :equalize, site)
+  proved require run.positions.is_isolated() and run.positions.vent is :open
+  claim result and is_starting(run, :kick, site) and is_only_equalizer_open(run.positions)
+
+  moves(edit run, site.vented(), :close(:vent))
+    and moves(edit run, site.vented(), :open(:equalizer))
+    and run.advance(site.on_line()) is :step_done
+}
+
+spec fn is_only_equalizer_open(at: Positions) -> Bool {
+  at.equalizer is :open and at.kicker is :shut and at.mainline is :shut
+}
+
+fn kicks(edit run: Run, site: HealthyTrap) -> Bool {
+  proved require is_starting(run, :kick, site) and is_only_equalizer_open(run.positions)
+  claim result and run.step is :ended(:completed)
+
+  passed: Event = if run.trap is :launcher { :pig_launched } else { :pig_received }
+  moves(edit run, site.on_line(), :open(:mainline))
+    and moves(edit run, site.on_line(), :open(:kicker))
+    and moves(edit run, site.on_line(), :close(:equalizer))
+    and asks_for(edit run, site.on_line(), passed)
+    and run.advance(site.on_line()) is :step_done
+    and moves(edit run, site.on_line(), :close(:kicker))
+    and moves(edit run, site.on_line(), :close(:mainline))
+    and run.advance(site.on_line()) is :step_done
+}
+
+// Returns whether the run issues this command next, and then accepts its confirmation.
+fn moves(edit run: Run, reading: Reading, command: Command) -> Bool {
+  run.advance(reading) == :move(command) and accepts(edit run, :moved(command))
+}
+
+// Returns whether the run waits for this event next, and then accepts it.
+fn asks_for(edit run: Run, reading: Reading, event: Event) -> Bool {
+  run.advance(reading) == :wait(:confirmation(event)) and accepts(edit run, event)
+}
+
+fn accepts(edit run: Run, event: Event) -> Bool {
+  run.confirm(event) catch _ { return false }
+  true
 }
