@@ -36,17 +36,26 @@ fn main() {
 END
 }
 
+# These run a command of stet's on the program. A failure has to say $2.
+passes() {
+  stet "$1" > log 2>&1 || { cat log; exit 1; }
+}
+
+fails() {
+  if stet "$1" > log 2>&1; then echo "stet $1 passed this:"; cat src/main.stet; exit 1; fi
+  grep -q "$2" log || { cat log; exit 1; }
+}
+
 builds() {
   write "$1" "$2"
-  stet build > log 2>&1 || { cat log; exit 1; }
+  passes build
   [ "$(tmp/main)" = "aborted(operator_stop)" ]
 }
 
 # The third argument is what the refusal has to say.
 is_refused() {
   write "$1" "$2"
-  if stet build > log 2>&1; then echo "this was built: $1"; exit 1; fi
-  grep -q "$3" log || { cat log; exit 1; }
+  fails build "$3"
 }
 
 bypass='run.bypass_door_proof() catch _ {}
@@ -64,3 +73,47 @@ is_refused 'run.confirm(:purged)
   stop(run)' '' 'not-finished'
 is_refused 'stop(run)
   stop(run)' '' 'use-after-move'
+
+# A site can't make up a run, or take one apart to be rid of it.
+is_refused 'stop(Run { trap: :launcher, limits: run.limits, step: :kick })
+  stop(run)' '' 'private-field'
+is_refused 'Run { step, .. } = take run
+  Console.print("{step}")' '' 'not-yours'
+
+# The proofs call the bypass, so they mustn't be a way around its ban.
+write '(other, _) = proved.does_harm(:launcher, run.limits, [:bypass])
+  stop(other)
+  stop(run)' ''
+{ echo 'import acme/pigtrap/proved'; cat src/main.stet; } > main && mv main src/main.stet
+fails check 'not-listed'
+
+is_refused '_ = Limits { venting_limit: 0, equalizing_tolerance: 0 }
+  stop(run)' '' 'literal-range.*venting_limit'
+is_refused '_ = Limits { venting_limit: 1, equalizing_tolerance: -1 }
+  stop(run)' '' 'literal-range.*equalizing_tolerance'
+
+# Finishing a run too early builds, but its proof fails, so it can't be released.
+write 'run.abort(:operator_stop)
+  _ = run.finish()' ''
+fails prove "a caller doesn't meet this .proved require"
+
+# Callers copy the README's example, which has to pass that proof.
+sed -n '/^```stet$/,/^```$/{/^```/!p;}' "$package/README.md" > src/main.stet
+cat >> src/main.stet <<'END'
+
+type DeadStation {}
+
+DeadStation is Station {
+  fn next_scan(self) -> Station.next_scan { :ok(no_signal) }
+  fn send(self, _command: Command) {}
+  fn has_happened(self, _event: Event) -> Bool { true }
+  fn is_stop_pressed(self) -> Bool { false }
+}
+
+fn main() {
+  with Station = DeadStation {} { Console.print("{launch()}") }
+}
+END
+passes prove
+passes build
+[ "$(tmp/main)" = "aborted(gauge_fault)" ]
