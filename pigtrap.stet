@@ -107,6 +107,17 @@ pub fn Run.advance(edit self, reading: Reading) -> Action {
     not @is_signed_off and (old @is_signed_off or old @step is not :purge | :load | :unload | :kick)
   }
 
+  // Venting and equalizing end only on a reading that shows it.
+  claim if result is :step_done and old @step is :vent {
+    reading.trap is some(trap) and trap < @limits.venting_limit
+  }
+
+  claim if result is :step_done and old @step is :equalize {
+    reading.trap is some(trap)
+      and reading.line is some(line)
+      and line - @limits.equalizing_tolerance <= trap <= line + @limits.equalizing_tolerance
+  }
+
   // The door unlocks only on a vented trap, and then needs to be proved shut afresh.
   claim if result is :move(:unlock_door) {
     reading.trap is some(trap)
