@@ -191,6 +191,13 @@ pub fn Run.advance(edit self, reading: Reading) -> Action {
     }
   }
 
+  // An automatic abort begins to shut the inlets on the same scan, and trusts none to be shut.
+  claim if is_working and @is_aborting() {
+    result is :move(:close(:kicker))
+      and @positions
+        == Positions { kicker: :closing, vent: old @positions.vent, lock: old @positions.lock }
+  }
+
   // An abort waits for nothing until every inlet has its command, and a free door has its lock's.
   spec is_lock_due =
     old @positions.lock is :opening or (old @positions.lock is :open and reading.door is :shut)
