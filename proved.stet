@@ -1,4 +1,4 @@
-// Laws about many calls on one run. This file is only here for its proofs, and can't be imported.
+// Laws about many calls on one run. They're only here to be proved, and importers can't call them.
 
 import ./pigtrap {
   AbortReason, Command, Event, Limits, Millibars, Position, Positions, Reading, Run, Step, Trap,
@@ -13,6 +13,7 @@ pub fn does_harm(trap: Trap, limits: Limits, calls: [Call]) -> (Run, Bool) {
 
   var run = Run.start(trap, limits), watcher = Watcher {}
   for call in calls {
+    // Each call starts from a safe trap that the run and the watcher agree on, and leaves one.
     invariant run.limits == limits and agrees(watcher, run) and watcher.is_safe()
 
     if not is_harmless(edit run, edit watcher, call) { return (run, true) }
