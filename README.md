@@ -56,7 +56,7 @@ fn launch() -> Outcome {
 | `kick` | Opens the mainline valve and the kicker, closes the equalizer, and waits for `:pig_launched` or `:pig_received` |
 | `shut_in` | Isolates the trap, whether the run completed or was aborted |
 
-From `vent` to `kick`, a run aborts by itself with `:gauge_fault` if a pressure is missing or impossible, with `:pressure_at_door` if the trap reaches the venting limit while it has the door unlocked, and with `:door_not_shut` if a door that it has locked stops reading shut.
+From `vent` to `kick`, a run aborts by itself with `:gauge_fault` if a pressure is missing or impossible, with `:pressure_at_door` if the trap reaches the venting limit while the run has the door unlocked or is still locking it, and with `:door_not_shut` if a door that it's locking or has locked stops reading shut without the bypass.
 
 ## The bypass
 
@@ -71,21 +71,43 @@ limits
 
 ## What's proved
 
-These hold for any readings and any order of calls. They're about the moment at which a command is issued, and a valve counts as open or shut only once you've confirmed the move.
+These hold for any limits, any readings and any order of calls. A pressure is *possible* if it's above -1100 millibars.
 
-- Every command is one that `Step.allows` lists for the current step.
+**When a command is issued,** going by that scan's reading and the moves that you've confirmed:
+- It's one that the table above gives for the current step, or an abort's lock of the door. `Step.allows` lists just those. Only an abort repeats a command that's under way or done.
+- The door is unlocked only when the trap reads a possible pressure below the venting limit, the vent is open and the trap is isolated.
+- The purge valve opens only on such a pressure, with the vent open and the door locked. The switch has to read shut, unless it's bypassed.
+- The kicker and the mainline valve open only when both pressures are possible and the trap is within the tolerance of the line. The kicker also waits for the mainline valve.
+- Those two and the equalizer open only when the door is proven shut, unless the bypass has been used since the unlock was commanded. The switch counts as having read open from that command on, even before it's confirmed.
+
+**At every moment,** counting a part as maybe open from the run's command to open it until you confirm it shut:
+- While an inlet may be open, the door is locked. While the door may be unlocked, the vent is open and the trap is isolated.
+- The vent and a valve to the line are never both maybe open.
+- A run that has ended has its trap isolated, and has taken back any unlock that wasn't confirmed.
+
+These three are proved against watcher.stet, which keeps its own record of the commands and confirmations. They don't cover a part that the run found open and hasn't yet shut.
+
+**Over a run:**
+- The steps come in the table's order, and only an abort cuts them short. `vent` and `equalize` end only on a reading that shows it, and `purge`, `load`, `unload` and `kick` only once their event is confirmed.
+- That event is refused until the purge valve, the lock or the kicker is confirmed open. A move can be confirmed only once, and only while it's that part's latest command.
 - After the vent is opened, the door isn't unlocked, the trap isn't opened to the line and the run doesn't complete until a purge has been confirmed with the purge and vent valves open.
-- The door is unlocked only when the trap reads below the venting limit, the vent is open and the trap is isolated.
-- The kicker and the mainline valve open only when the trap reads within the tolerance of the line. They and the equalizer open only when the door is proven shut, unless the bypass has been used since the door was unlocked.
-- No valve but the vent opens unless the door is locked. The trap is opened to the line only with the vent shut, and the vent only with the trap isolated.
-- A run that has ended has its trap isolated. If the valves move, an abort gets there whatever the sensors read, and the outcome names the first abort's reason.
-- From `vent` to `kick`, a run aborts at once if a pressure is missing, if the trap reaches the venting limit while the run has the door unlocked, or if a door that it has locked stops reading shut without the bypass.
+- A run aborts by itself in just the three cases above, on the scan that shows one, and with that reason.
+- An abort commands every inlet shut again, and locks an unlocked door that reads shut, before it waits for anything. If the valves move, it ends the run whatever the sensors read, and the outcome names the first abort's reason.
+- The bypass is accepted just in `purge` and `close_door`, before the lock is commanded. No other method sets the switch aside.
+- A run waits only for a pressure or a door reading that it lacks, or for an event that `confirm` would accept.
+- A healthy trap completes its run, with the table's commands in order. This proof is for a trap that does each thing by the next scan, and whose pressures are steady once it's vented or on line.
 - No call panics or runs forever, given that `finish` is called only on a run that has ended.
 
 ## What's only tested
 
-- That a healthy trap completes its run, with the commands in the order above, and that a new run can follow an abort at any moment. These run against a simulated trap with slow valves and failing sensors.
-- Which reason a run gives when it aborts by itself, that an impossible pressure is a gauge fault, and that an abort locks a door that's still shut.
-- That a program can't be built if it drops a run, reuses one or calls a bypass that it has banned.
+- That a trap with slow valves completes its run, that one with a dead switch does with the bypass, and that a new run can follow an abort at any moment. These run against a simulated trap with failing sensors. The proofs are each about one run.
+- That an abort ends the run without waiting for its lock.
+- That a program can't be built if it drops, reuses or makes up a run, or calls a bypass that it has banned, and that its proof fails if it could `finish` a run early.
+- That the example above passes its proof and runs.
+
+## What's checked at run time
+
+- The ranges of a `Limits`, when one is built from values that aren't constants.
+- That a run has ended before `finish`, in a program that was built without its proofs. It panics if not.
 
 The package believes what it's told. It can't detect a gauge that's stuck at a plausible pressure, a false confirmation, or a switch that sticks at "shut" after reading open. It doesn't replace a trap's mechanical door interlock.
