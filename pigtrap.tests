@@ -416,6 +416,15 @@ test "an abort takes back an unlock that's still under way" {
   expect run.stop() == :aborted(:pressure_at_door)
 }
 
+test "a slow unlock doesn't finish once the trap has shown pressure" {
+  reading = Reading { ..pressurized, door: each(DoorSwitch.all) }
+  var run = unlocking(each(Trap.all))
+  for _ in 0..each(1..=4) { _ = run.advance(reading) }
+  expect not run.accepts(:moved(:unlock_door))
+  expect run.positions.was_issued(:lock_door)
+  expect run.stop() == :aborted(:pressure_at_door)
+}
+
 test "an abort doesn't lock a door that may be standing open" {
   var run = unlocked()
   run.abort(:operator_stop)
