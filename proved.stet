@@ -28,11 +28,16 @@ fn is_harmless(edit run: Run, edit watcher: Watcher, call: Call) -> Bool {
 
   match call {
     :advance(reading) => {
+      had_ended = run.has_ended()
       watcher.see_reading(reading)
       if run.advance(reading) is :move(command) {
         if not watcher.permits(command, reading, run.limits) { return false }
         watcher.see_command(command)
       }
+
+      // A danger at the door is answered on the scan that shows it.
+      if not watcher.lets_stand(reading, run.limits) { return false }
+      if not had_ended and watcher.is_door_a_danger(reading, run.limits) { return false }
     }
     :confirm(event) => {
       run.confirm(event) catch _ { return true }

@@ -58,15 +58,31 @@ pub fn Watcher.permits(self, command: Command, reading: Reading, limits: Limits)
   is_vented = trap < limits.venting_limit
   is_equalized = Int(max(trap, line)) - min(trap, line) <= limits.equalizing_tolerance
   is_door_shut = @is_checked_by_hand or reading.door is :shut
-  is_door_proven = @is_checked_by_hand or (reading.door is :shut and @has_switch_read_open)
 
   match command {
     :unlock_door => is_vented
     :open(:purge) => is_vented and is_door_shut
-    :open(:equalizer) => is_door_proven
-    :open(:kicker | :mainline) => is_door_proven and is_equalized
+    :open(:equalizer) => @is_door_proven(reading)
+    :open(:kicker | :mainline) => @is_door_proven(reading) and is_equalized
     :open(:vent) | :close(_) | :lock_door => true
   }
+}
+
+// A slow part may move on any scan until it's confirmed, so an unlock or an opening of the kicker
+// can stand only while the sensors allow. The kicker is held just to the door, since once it starts
+// to open, a difference in pressure is what drives the pig.
+pub fn Watcher.lets_stand(self, reading: Reading, limits: Limits) -> Bool {
+  if @lock.awaited == :unlock_door and not @permits(:unlock_door, reading, limits) { return false }
+  @valve(:kicker).awaited != :open(:kicker) or @is_door_proven(reading)
+}
+
+// Whether the crew could open a shut door on a trap that isn't known to be vented.
+pub fn Watcher.is_door_a_danger(self, reading: Reading, limits: Limits) -> Bool {
+  @lock.state is :open and reading.door is :shut and not @permits(:unlock_door, reading, limits)
+}
+
+fn Watcher.is_door_proven(self, reading: Reading) -> Bool {
+  @is_checked_by_hand or (reading.door is :shut and @has_switch_read_open)
 }
 
 // Whether the parts are safe together, however far each has got with its last command.

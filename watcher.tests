@@ -79,3 +79,27 @@ test "the kicker needs equal pressures, and a switch that read open since the un
 
   expect not watcher.permits(:open(:kicker), unsafe, limits)
 }
+
+test "an unlock can't stand, nor a shut door stay unlocked, unless the trap reads vented" {
+  unsafe = Reading { ..vented, trap: each(50, -1100, none) }
+  var watcher = after([:open(:vent), :lock_door])
+  watcher.see_command(:unlock_door)
+  expect watcher.lets_stand(vented, limits) and not watcher.lets_stand(unsafe, limits)
+
+  expect watcher.see_confirmation(:unlock_door)
+  expect watcher.is_door_a_danger(unsafe, limits) and not watcher.is_door_a_danger(vented, limits)
+
+  watcher.see_command(:lock_door)
+  expect watcher.lets_stand(unsafe, limits) and not watcher.is_door_a_danger(unsafe, limits)
+}
+
+test "the kicker can't go on opening once the door stops reading shut" {
+  ajar = Reading { ..equalized, door: each(:open, :faulty) }
+  var watcher = after([:open(:vent), :unlock_door])
+  watcher.see_reading(Reading { ..vented, door: :open })
+  watcher.see_command(:open(:kicker))
+  expect watcher.lets_stand(equalized, limits) and not watcher.lets_stand(ajar, limits)
+
+  watcher.see_command(:close(:kicker))
+  expect watcher.lets_stand(ajar, limits)
+}
