@@ -8,7 +8,7 @@
 - **Should an abort also vent the trap?** The spec asks only that it's isolated, so an abort opens nothing, and may leave the trap under pressure.
 
 ## Rules that always hold
-1. The door is never unlocked unless the trap is below the venting limit and the vent valve is open.
+1. The door is never unlocked unless the trap is below the venting limit and the vent valve is open. An unlock that's under way is taken back on the first scan that shows otherwise.
 2. The kicker never opens unless the trap is within the equalizing tolerance of the line, and the door is proven shut or the bypass was used.
 3. Nothing is let into a trap whose door is unlocked, and the line is never opened to the vent.
 4. Every command is one that the current step allows, and purge is never skipped after a vent.
@@ -25,7 +25,7 @@
 - An event that the run isn't waiting for is refused with `NotAwaited`, and isn't remembered. So a pig signaller's pulse has to be held until the run asks for it.
 - The bypass is refused with `NotAtDoor` unless the step is `purge` or `close_door` and the lock hasn't been commanded yet. A switch that fails after that aborts the run.
 - An abort commands all four inlets shut again, all before it waits for any, and leaves the vent as it is. While one isn't confirmed shut, the run doesn't end.
-- An abort locks a door that it had unlocked, if the switch reads shut or the unlock isn't confirmed yet. It doesn't wait for that lock.
+- An abort locks a door that it had unlocked, if the switch reads shut or the unlock isn't confirmed yet. That command comes before the inlets', and the run doesn't wait for it.
 - A second abort keeps the first one's reason. An abort after the pig has passed, but before the trap is isolated, still ends the run as aborted.
 - A switch that reads open counts toward the door's proof from the scan after the unlock is commanded, even if the unlock isn't confirmed yet. The door can move before that confirmation arrives, and the reading shows just as well that the switch isn't stuck.
 - Before the purge, a switch that reads shut is believed, since the run hasn't yet had the chance to see it open.

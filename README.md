@@ -85,14 +85,18 @@ These hold for any limits, any readings and any order of calls. A pressure is *p
 - The vent and a valve to the line are never both maybe open.
 - A run that has ended has its trap isolated, and has taken back any unlock that wasn't confirmed.
 
-These three are proved against watcher.stet, which keeps its own record of the commands and confirmations. They don't cover a part that the run found open and hasn't yet shut.
+**After every scan,** until the run has ended:
+- Unless the trap reads a possible pressure below the venting limit, no unlock is still under way, and a door that the run unlocked has had its lock commanded if it reads shut.
+- The kicker isn't still opening unless the door is proven shut or bypassed. Its pressures are compared only when it's commanded.
+
+These five are proved against watcher.stet, which keeps its own record of the commands and confirmations. They don't cover a part that the run found open and hasn't yet shut.
 
 **Over a run:**
 - The steps come in the table's order, and only an abort cuts them short. `vent` and `equalize` end only on a reading that shows it, and `purge`, `load`, `unload` and `kick` only once their event is confirmed.
 - That event is refused until the purge valve, the lock or the kicker is confirmed open. A move can be confirmed only once, and only while it's that part's latest command.
 - After the vent is opened, the door isn't unlocked, the trap isn't opened to the line and the run doesn't complete until a purge has been confirmed with the purge and vent valves open.
 - A run aborts by itself in just the three cases above, on the scan that shows one, and with that reason.
-- An abort commands every inlet shut again, and locks an unlocked door that reads shut, before it waits for anything. If the valves move, it ends the run whatever the sensors read, and the outcome names the first abort's reason.
+- An abort first takes back an unlock, or locks an unlocked door that reads shut. It then commands every inlet shut again, before it waits for anything. If the valves move, it ends the run whatever the sensors read, and the outcome names the first abort's reason.
 - The bypass is accepted just in `purge` and `close_door`, before the lock is commanded. No other method sets the switch aside.
 - A run waits only for a pressure or a door reading that it lacks, or for an event that `confirm` would accept.
 - A healthy trap completes its run, with the table's commands in order. This proof is for a trap that does each thing by the next scan, and whose pressures are steady once it's vented or on line.

@@ -191,21 +191,27 @@ pub fn Run.advance(edit self, reading: Reading) -> Action {
     }
   }
 
-  // An automatic abort begins to shut the inlets on the same scan, and trusts none to be shut.
-  claim if is_working and @is_aborting() {
-    result is :move(:close(:kicker))
-      and @positions
-        == Positions { kicker: :closing, vent: old @positions.vent, lock: old @positions.lock }
-  }
-
-  // An abort waits for nothing until every inlet has its command, and a free door has its lock's.
+  // An abort locks a free door before it does anything else.
   spec is_lock_due =
     old @positions.lock is :opening or (old @positions.lock is :open and reading.door is :shut)
 
-  claim if @step is :shut_in(_) and result is :move(:lock_door) { is_lock_due }
+  claim if @step is :shut_in(_) or old @step is :shut_in(_) {
+    (result is :move(:lock_door)) == is_lock_due
+  }
+
+  // An automatic abort begins on the same scan, and trusts no inlet to be shut.
+  claim if is_working and @is_aborting() {
+    forgotten = Positions { vent: old @positions.vent, lock: old @positions.lock }
+    if is_lock_due {
+      @positions == Positions { ..forgotten, lock: :closing }
+    } else {
+      result is :move(:close(:kicker)) and @positions == Positions { ..forgotten, kicker: :closing }
+    }
+  }
+
+  // An abort waits for nothing until every inlet has its command.
   claim if old @step is :shut_in(_) and result is not :move(_) {
-    not is_lock_due
-      and @positions.kicker is :closing | :shut
+    @positions.kicker is :closing | :shut
       and @positions.equalizer is :closing | :shut
       and @positions.mainline is :closing | :shut
       and @positions.purge is :closing | :shut
@@ -368,7 +374,7 @@ fn Run.remaining_work(self, reading: Reading) -> Action? {
   door_proven = door_shut else wait_for(:door_opened, @is_bypassed or @has_seen_door_open)
 
   match @step {
-    :isolate | :shut_in(_) => @shut_inlets() else @relock(reading) else @wait_for_inlets()
+    :isolate | :shut_in(_) => @relock(reading) else @shut_inlets() else @wait_for_inlets()
     :vent => @move(:open(:vent)) else vented
     // An aborted run may have left the door open, and purge gas can suffocate the crew.
     :purge => if @is_signed_off {
@@ -413,7 +419,8 @@ fn Run.shut_inlets(self) -> Action? {
 }
 
 // An abort mustn't leave an unlock to finish later, or a shut door free to be opened on a trap that
-// may be filling. The run doesn't wait for this lock, since the trap is isolated without it.
+// may be filling. This comes before the inlets, which were all confirmed shut before the unlock.
+// The run doesn't wait for this lock, since the trap is isolated without it.
 fn Run.relock(self, reading: Reading) -> Action? {
   is_free = @positions.lock is :opening or (@positions.lock is :open and reading.door is :shut)
   if is_free { :move(:lock_door) } else { none }

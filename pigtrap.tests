@@ -10,6 +10,8 @@ const isolation: List<Command> = [
   :close(:purge),
 ]
 
+const lock_and_isolation: List<Command> = [Command.lock_door] + isolation
+
 fn Run.accepts(edit self, event: Event) -> Bool {
   @confirm(event) catch _ { return false }
   true
@@ -406,20 +408,23 @@ test "the bypass can't excuse a switch that fails once the lock has been command
 
 test "an abort locks an unlocked door that's still shut" {
   var run = unlocked()
-  expect run.work(Reading { ..vented, trap: 50 }) == isolation + [:lock_door]
+  expect run.work(Reading { ..vented, trap: 50 }) == lock_and_isolation
   expect run.stop() == :aborted(:pressure_at_door)
 }
 
 test "an abort takes back an unlock that's still under way" {
   var run = unlocking()
-  expect run.work(Reading { ..pressurized, door: each(DoorSwitch.all) }) == isolation + [:lock_door]
+  expect run.work(Reading { ..pressurized, door: each(DoorSwitch.all) }) == lock_and_isolation
   expect run.stop() == :aborted(:pressure_at_door)
 }
 
 test "a slow unlock doesn't finish once the trap has shown pressure" {
   reading = Reading { ..pressurized, door: each(DoorSwitch.all) }
   var run = unlocking(each(Trap.all))
-  for _ in 0..each(1..=4) { _ = run.advance(reading) }
+  for _ in 0..each(1..=4) {
+    if run.advance(reading) is :move(:close(valve)) { expect run.accepts(:moved(:close(valve))) }
+  }
+
   expect not run.accepts(:moved(:unlock_door))
   expect run.positions.was_issued(:lock_door)
   expect run.stop() == :aborted(:pressure_at_door)
@@ -435,7 +440,7 @@ test "an abort doesn't lock a door that may be standing open" {
 test "a stuck inlet doesn't keep an abort from locking the door, nor a stuck lock from ending" {
   var run = unlocked()
   run.abort(:valve_fault)
-  for command in isolation + [:lock_door] { expect run.advance(vented) == :move(command) }
+  for command in lock_and_isolation { expect run.advance(vented) == :move(command) }
   for command in isolation { expect run.accepts(:moved(command)) }
   expect run.advance(vented) == :step_done
   expect run.has_ended()

@@ -70,7 +70,7 @@ spec fn agrees(watcher: Watcher, run: Run) -> Bool {
 
 spec fn is_seen(part: Part, position: Position, to_open: Command, to_shut: Command) -> Bool {
   match position {
-    :unknown => true
+    :unknown => part.awaited != to_open or part.state is :ajar
     :opening => part == Part { state: :ajar, awaited: to_open }
     :open => part == Part { state: :open }
     :closing => part.awaited == to_shut and part.state is not :open
