@@ -117,3 +117,74 @@ END
 passes prove
 passes build
 [ "$(tmp/main)" = "aborted(gauge_fault)" ]
+
+# This station does just what the example's comments ask. One of its commands takes ten scans.
+sed -n '/^```stet$/,/^```$/{/^```/!p;}' "$package/README.md" > src/main.stet
+cat >> src/main.stet <<'END'
+
+type SlowStation {
+  slow_command: Int,
+  commands_sent: Int = 0,
+  scan: Int = 0,
+  moving: List<(Command, Int)> = [],
+  open_valves: Set<pigtrap.Valve> = Set(),
+  is_locked: Bool = true,
+  door_shuts_at: Int = 0,
+  pressure: i32 = 60_000,
+  this_run: List<Event> = [],
+}
+
+fn SlowStation.carry_out(edit self, command: Command) {
+  match command {
+    :open(valve) => @open_valves.add(valve)
+    :close(valve) => _ = @open_valves.swap_remove(valve)
+    :lock_door | :unlock_door => @is_locked = command is :lock_door
+  }
+
+  @this_run.push(:moved(command))
+  match command {
+    :open(:vent) => @pressure = 0
+    :open(:purge) => @this_run.push(:purged)
+    :unlock_door => {
+      @door_shuts_at = @scan + 3
+      @this_run.push(:pig_loaded)
+    }
+    :open(:equalizer) => @pressure = 60_000
+    :open(:kicker) => @this_run.push(:pig_launched)
+    else => {}
+  }
+}
+
+SlowStation is Station {
+  fn next_scan(edit self) -> Station.next_scan {
+    @scan += 1
+    if @scan > 500 { panic("the run is stuck") }
+    for (command, due) in copy @moving {
+      if due == @scan { @carry_out(command) }
+    }
+
+    door: pigtrap.DoorSwitch = if @scan < @door_shuts_at { :open } else { :shut }
+    :ok(Reading { door, trap: @pressure, line: 60_000 })
+  }
+
+  fn send(edit self, command: Command) {
+    @moving.push((command, @scan + (if @commands_sent == @slow_command { 10 } else { 1 })))
+    @commands_sent += 1
+  }
+
+  fn has_happened(self, event: Event) -> Bool { @this_run.has(event) }
+  fn is_stop_pressed(self) -> Bool { false }
+}
+
+fn main() {
+  // Command 15 is the one that shuts the kicker after the launch.
+  var station = SlowStation { slow_command: 15 }
+  with Station = edit station {
+    if launch() is not :completed { panic("the run was aborted") }
+  }
+
+  if not station.open_valves.is_empty() { panic("the run completed with a valve open") }
+}
+END
+passes build
+tmp/main
