@@ -168,6 +168,10 @@ SlowStation is Station {
   }
 
   fn send(edit self, command: Command) {
+    if command is :open(_) | :unlock_door and @moving.any(((_, due)) => due > @scan) {
+      panic("{command} was sent while command {@slow_command} was still under way")
+    }
+
     @moving.push((command, @scan + (if @commands_sent == @slow_command { 10 } else { 1 })))
     @commands_sent += 1
   }
@@ -177,13 +181,16 @@ SlowStation is Station {
 }
 
 fn main() {
-  // Command 15 is the one that shuts the kicker after the launch.
-  var station = SlowStation { slow_command: 15 }
-  with Station = edit station {
-    if launch() is not :completed { panic("the run was aborted") }
-  }
+  commands_in_a_run = 17
+  for slow_command in 0..commands_in_a_run {
+    var station = SlowStation { slow_command }
+    with Station = edit station {
+      if launch() is not :completed { panic("the run was aborted") }
+    }
 
-  if not station.open_valves.is_empty() { panic("the run completed with a valve open") }
+    if not station.open_valves.is_empty() { panic("the run completed with a valve open") }
+    if station.commands_sent != commands_in_a_run { panic("a command was never the slow one") }
+  }
 }
 END
 passes build
