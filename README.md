@@ -13,12 +13,19 @@ import acme/pigtrap { Command, Event, Limits, Outcome, Reading, Run }
 port Station {
   next_scan() within 1s -> Reading
   send(command: Command)
-  // From a limit switch, a gas test, a pig signaller or the crew, and about this run only.
+  // Whether the part's limit switch shows it at rest in that position now.
+  is_in_position(command: Command) -> Bool
+  // From a gas test, a pig signaller or the crew, and about this run only.
   has_happened(event: Event) -> Bool
   is_stop_pressed() -> Bool
 }
 
 const no_signal = Reading { door: :faulty, trap: none, line: none }
+
+fn is_confirmed(event: Event) -> Bool {
+  if event is :moved(command) { return Station.is_in_position(command) }
+  Station.has_happened(event)
+}
 
 fn launch() -> Outcome {
   var run = Run.start(:launcher, Limits { venting_limit: 50, equalizing_tolerance: 500 })
@@ -28,7 +35,7 @@ fn launch() -> Outcome {
 
     match run.advance(reading) {
       :move(command) => Station.send(command)
-      :wait(:confirmation(event)) if Station.has_happened(event) => {
+      :wait(:confirmation(event)) if is_confirmed(event) => {
         run.confirm(event) catch _ { run.abort(:valve_fault) }
       }
       :wait(_) | :step_done => {}
@@ -41,7 +48,7 @@ fn launch() -> Outcome {
 
 - **Pressures are in millibars above the air outside,** so a vented trap reads about 0. Pass `none` for a gauge that has failed. The limits above are only examples. Building a `Limits` panics unless its venting limit is above 0 and its tolerance is 0 or more.
 - **Call `advance` on every scan,** even while the run waits, since that's when it looks for danger.
-- **Each command is issued once.** Confirm it with `:moved(command)` when the part is in position.
+- **A command isn't sent again while the run waits for it.** Confirm it with `:moved(command)` when the part is in position. Never go by an earlier report, since a run shuts each inlet twice and locks the door twice.
 - **The package has no clock.** If a wait lasts too long, call `abort` with `:timed_out`, `:valve_fault`, `:lock_fault` or `:pig_stuck`.
 - **After an abort, keep advancing,** since that's what shuts the valves. A program that drops a run doesn't compile, and one that could `finish` it before it has ended can't be released.
 
@@ -107,7 +114,7 @@ These five are proved against watcher.stet, which keeps its own record of the co
 - That a trap with slow valves completes its run, that one with a dead switch does with the bypass, and that a new run can follow an abort at any moment. These run against a simulated trap with failing sensors. The proofs are each about one run.
 - That an abort ends the run without waiting for its lock.
 - That a program can't be built if it drops, reuses or makes up a run, or calls a bypass that it has banned, and that its proof fails if it could `finish` a run early.
-- That the example above passes its proof and runs.
+- That the example above passes its proof, and waits for each part to arrive when that part is slow.
 
 ## What's checked at run time
 

@@ -97,15 +97,20 @@ write 'run.abort(:operator_stop)
   _ = run.finish()' ''
 fails prove "a caller doesn't meet this .proved require"
 
-# Callers copy the README's example, which has to pass that proof.
-sed -n '/^```stet$/,/^```$/{/^```/!p;}' "$package/README.md" > src/main.stet
-cat >> src/main.stet <<'END'
+# Writes the README's example as the program, followed by standard input.
+write_example() {
+  { sed -n '/^```stet$/,/^```$/{/^```/!p;}' "$package/README.md"; cat; } > src/main.stet
+}
+
+# Callers copy the example, which has to pass that proof.
+write_example <<'END'
 
 type DeadStation {}
 
 DeadStation is Station {
   fn next_scan(self) -> Station.next_scan { :ok(no_signal) }
   fn send(self, _command: Command) {}
+  fn is_in_position(self, _command: Command) -> Bool { true }
   fn has_happened(self, _event: Event) -> Bool { true }
   fn is_stop_pressed(self) -> Bool { false }
 }
@@ -119,16 +124,16 @@ passes build
 [ "$(tmp/main)" = "aborted(gauge_fault)" ]
 
 # This station does just what the example's comments ask. One of its commands takes ten scans.
-sed -n '/^```stet$/,/^```$/{/^```/!p;}' "$package/README.md" > src/main.stet
-cat >> src/main.stet <<'END'
+write_example <<'END'
 
 type SlowStation {
   slow_command: Int,
   commands_sent: Int = 0,
   scan: Int = 0,
   moving: List<(Command, Int)> = [],
-  open_valves: Set<pigtrap.Valve> = Set(),
-  is_locked: Bool = true,
+  // It begins so that every command has a part to move.
+  open_valves: Set<pigtrap.Valve> = Set.of([pigtrap.Valve.kicker, :equalizer, :mainline, :purge]),
+  is_locked: Bool = false,
   door_shuts_at: Int = 0,
   pressure: i32 = 60_000,
   this_run: List<Event> = [],
@@ -174,6 +179,15 @@ SlowStation is Station {
 
     @moving.push((command, @scan + (if @commands_sent == @slow_command { 10 } else { 1 })))
     @commands_sent += 1
+  }
+
+  fn is_in_position(self, command: Command) -> Bool {
+    match command {
+      :open(valve) => @open_valves.has(valve)
+      :close(valve) => not @open_valves.has(valve)
+      :lock_door => @is_locked
+      :unlock_door => not @is_locked
+    }
   }
 
   fn has_happened(self, event: Event) -> Bool { @this_run.has(event) }
