@@ -100,7 +100,7 @@ These five are proved against watcher.stet, which keeps its own record of the co
 
 **Over a run:**
 - The steps come in the table's order, and only an abort cuts them short. `vent` and `equalize` end only on a reading that shows it, and `purge`, `load`, `unload` and `kick` only once their event is confirmed.
-- That event is refused until the purge valve, the lock or the kicker is confirmed open. A move can be confirmed only once, and only while it's that part's latest command.
+- That event is accepted once, in its own step, and just while the purge valve, the lock or the kicker is confirmed open. A move can be confirmed only once, and only while it's that part's latest command.
 - After the vent is opened, the door isn't unlocked, the trap isn't opened to the line and the run doesn't complete until a purge has been confirmed with the purge and vent valves open.
 - A run aborts by itself in just the three cases above, on the scan that shows one, and with that reason.
 - An abort first takes back an unlock, or locks an unlocked door that reads shut. It then commands every inlet shut again, before it waits for anything. If the valves move, it ends the run whatever the sensors read, and the outcome names the first abort's reason.

@@ -279,18 +279,17 @@ pub fn Run.confirm(edit self, event: Event) fails NotAwaited {
 
 // Whether `confirm` would accept this event now.
 pub fn Run.awaits(self, event: Event) -> Bool {
-  // No work is signed off twice, or before the part that it needs is confirmed open.
-  claim if result and event is not :moved(_) { not @is_signed_off }
-  claim if result {
-    match event {
-      :moved(command) => @positions.is_under_way(command)
-      :purged => @step is :purge and @positions.purge is :open and @positions.vent is :open
-      :pig_loaded => @step is :load and @positions.lock is :open
-      :pig_unloaded => @step is :unload and @positions.lock is :open
-      :pig_launched => @step is :kick and @positions.kicker is :open and @trap is :launcher
-      :pig_received => @step is :kick and @positions.kicker is :open and @trap is :receiver
-    }
+  // Work can be signed off once, from when the part that it needs is confirmed open.
+  spec is_ready = match event {
+    :moved(command) => @positions.is_under_way(command)
+    :purged => @step is :purge and @positions.purge is :open and @positions.vent is :open
+    :pig_loaded => @step is :load and @positions.lock is :open
+    :pig_unloaded => @step is :unload and @positions.lock is :open
+    :pig_launched => @step is :kick and @positions.kicker is :open and @trap is :launcher
+    :pig_received => @step is :kick and @positions.kicker is :open and @trap is :receiver
   }
+
+  claim result == (is_ready and (event is :moved(_) or not @is_signed_off))
 
   is_due = match event {
     :moved(command) => return @positions.is_under_way(command)
