@@ -449,8 +449,8 @@ spec fn Run.has_positions_for_step(self) -> Bool {
   is_sealed = lock is :shut and is_door_proven and purge is :shut
 
   match @step {
-    :isolate => lock is :unknown and not @has_seen_door_open
-    :vent => lock is :unknown and not @has_seen_door_open and is_isolated
+    :isolate => lock is :unknown and not is_door_proven
+    :vent => lock is :unknown and not is_door_proven and is_isolated
     :purge => is_off_line
       and vent is :open
       and not @has_seen_door_open
