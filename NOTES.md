@@ -2,10 +2,18 @@
 
 ## Open questions about the spec
 - **Should the trap be purged again after the door is shut?** The spec's order has one purge, before loading, and that's what is built. The air that came in at the door is still in the trap when it's equalized, which many gas sites don't allow.
-- **What proves that the door is shut?** The spec doesn't say. A switch that is stuck at "shut" would pass a plain reading, so here the switch has to read open after the door is unlocked, and then shut.
+- **Should a trap that fills again after its purge be purged again?** If a valve leaks, the trap can return to line pressure during or after the purge. The run takes that for purge gas, waits for it to vent, and unlocks the door on a trap that may hold product. To purge again or abort, it would need the highest pressure that a purge can cause.
+- **What proves that the door is shut?** The spec doesn't say. A switch that is stuck at "shut" would pass a plain reading, so here the switch has to read open after the door is unlocked, and then shut. One such reading is enough, even from a switch that has read `faulty` or was bypassed before the purge. The alternative is to require the bypass for the rest of that run.
+- **May a purge rely on a switch that hasn't been proved?** The door can't be opened before the purge, so a switch that reads shut is believed. If it's stuck at "shut" with the door open, the purge gas reaches the crew. That holds even if the last run was aborted for that switch, since runs share nothing. The alternative is for the crew to confirm the door before every purge.
+- **What should a run do about a door that it finds open or unlocked?** It leaves the lock alone until the purge, and an abort before then doesn't lock it. If pressure returns while it waits for that door to be shut, it goes on waiting. The alternative is to abort, which would warn the crew but leave no run to lock the door.
+- **Should an abort lock a door that may be standing open?** It does if the unlock isn't confirmed yet, and otherwise only if the switch reads shut. So a shut door with a dead switch stays unlocked, even under pressure. And if a lock's bolt keeps an open door from shutting, it has to be drawn by hand before the next run can purge.
+- **Should a kicker that's still opening be shut if the pressures drift apart?** They're compared only when it's commanded, since a difference after that is what drives the pig. The alternative is to abort until it's confirmed open, which could stop healthy launches.
 - **May the bypass cover more than the kicker?** The spec names only the kicker valve. But the purge, equalizing and mainline valves would also blow through an open door, so they wait for the door too, and the bypass covers them.
 - **How does the package know that a valve has moved, the purge is done or the pig has gone?** The spec gives it only the door switch and two pressures, so the control system confirms each of these.
 - **Should an abort also vent the trap?** The spec asks only that it's isolated, so an abort opens nothing, and may leave the trap under pressure.
+- **Should an abort shut the open inlets first?** It gives one command a scan, in a fixed order: kicker, equalizer, mainline, purge. So if the door opens during a purge, the purge valve's command comes three scans after the abort's first. The alternative is to put off the inlets that were confirmed shut, though one of those may be what's leaking.
+- **Should the limits and the gauges have an upper bound?** The spec gives none, so the site answers for them. A venting limit above line pressure lets the door unlock on a full trap, and two gauges that both fail high pass for an equalized one.
+- **Should the package keep a trap to one run at a time?** A run doesn't know which trap it's on, so that's left to the control system. With two at once, one can open the kicker while the other has the door unlocked.
 
 ## Rules that always hold
 1. The door is never unlocked unless the trap is below the venting limit and the vent valve is open. An unlock that's under way is taken back on the first scan that shows otherwise.
@@ -19,7 +27,6 @@
 - A pressure of -1100 millibars or less is a gauge fault, since no vacuum is that deep. A fault in either gauge aborts the run.
 - If one reading shows several dangers, the abort names a gauge fault first, then pressure at the door, and then a door that isn't shut.
 - A trap at exactly the venting limit isn't vented, and one that's exactly the tolerance from the line is equalized.
-- Neither the venting limit nor the tolerance has an upper bound, so the site answers for them.
 - The purge valve opens only while the trap is below the venting limit.
 - The kicker opens only once the mainline valve is confirmed open.
 - An event that the run isn't waiting for is refused with `NotAwaited`, and isn't remembered. So a pig signaller's pulse has to be held until the run asks for it.
@@ -28,5 +35,5 @@
 - An abort locks a door that it had unlocked, if the switch reads shut or the unlock isn't confirmed yet. That command comes before the inlets', and the run doesn't wait for it.
 - A second abort keeps the first one's reason. An abort after the pig has passed, but before the trap is isolated, still ends the run as aborted.
 - A switch that reads open counts toward the door's proof from the scan after the unlock is commanded, even if the unlock isn't confirmed yet. The door can move before that confirmation arrives, and the reading shows just as well that the switch isn't stuck.
-- Before the purge, a switch that reads shut is believed, since the run hasn't yet had the chance to see it open.
-- A run moves only its trap's own valves. Sending the line's flow through the trap, and having just one run at a time for each trap, are left to the control system.
+- No reading aborts a run that's isolating its trap, so a door switch that fails after the pig has passed doesn't keep the run from completing.
+- A run moves only its trap's own valves. Sending the line's flow through the trap is left to the control system.

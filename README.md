@@ -63,7 +63,7 @@ fn launch() -> Outcome {
 | `kick` | Opens the mainline valve and the kicker, closes the equalizer, and waits for `:pig_launched` or `:pig_received` |
 | `shut_in` | Isolates the trap, whether the run completed or was aborted |
 
-From `vent` to `kick`, a run aborts by itself with `:gauge_fault` if a pressure is missing or impossible, with `:pressure_at_door` if the trap reaches the venting limit while the run has the door unlocked or is still locking it, and with `:door_not_shut` if a door that it's locking or has locked stops reading shut without the bypass.
+From `vent` to `kick`, a run aborts by itself with `:gauge_fault` if a pressure is missing or impossible, with `:pressure_at_door` if the trap reaches the venting limit between the run's command to unlock or lock the door and the confirmation that it's locked, and with `:door_not_shut` if a door that it's locking or has locked stops reading shut without the bypass.
 
 ## The bypass
 
@@ -96,7 +96,7 @@ These hold for any limits, any readings and any order of calls. A pressure is *p
 - Unless the trap reads a possible pressure below the venting limit, no unlock is still under way, and a door that the run unlocked has had its lock commanded if it reads shut.
 - The kicker isn't still opening unless the door is proven shut or bypassed. Its pressures are compared only when it's commanded.
 
-These five are proved against watcher.stet, which keeps its own record of the commands and confirmations. They don't cover a part that the run found open and hasn't yet shut.
+The rules in those two lists are proved against watcher.stet, which keeps its own record of the commands and confirmations. They don't cover a part that the run found open and hasn't yet shut.
 
 **Over a run:**
 - The steps come in the table's order, and only an abort cuts them short. `vent` and `equalize` end only on a reading that shows it, and `purge`, `load`, `unload` and `kick` only once their event is confirmed.
@@ -104,7 +104,7 @@ These five are proved against watcher.stet, which keeps its own record of the co
 - After the vent is opened, the door isn't unlocked, the trap isn't opened to the line and the run doesn't complete until a purge has been confirmed with the purge and vent valves open.
 - A run aborts by itself in just the three cases above, on the scan that shows one, and with that reason.
 - An abort first takes back an unlock, or locks an unlocked door that reads shut. It then commands every inlet shut again, before it waits for anything. If the valves move, it ends the run whatever the sensors read, and the outcome names the first abort's reason.
-- The bypass is accepted just in `purge` and `close_door`, before the lock is commanded. No other method sets the switch aside.
+- The bypass is accepted just in `purge` and `close_door`, before the lock is commanded. No other method sets the switch aside, and no run begins with it set aside.
 - A run waits only for a pressure or a door reading that it lacks, or for an event that `confirm` would accept.
 - A healthy trap completes its run, with the table's commands in order. This proof is for a trap that does each thing by the next scan, and whose pressures are steady once it's vented or on line.
 - No call panics or runs forever, given that `finish` is called only on a run that has ended.
