@@ -20,6 +20,7 @@ port Station {
   is_stop_pressed() -> Bool
 }
 
+const limits = Limits { venting_limit: 50, equalizing_tolerance: 500, purge_limit: 2000 }
 const no_signal = Reading { door: :faulty, trap: none, line: none }
 
 fn is_confirmed(event: Event) -> Bool {
@@ -28,7 +29,7 @@ fn is_confirmed(event: Event) -> Bool {
 }
 
 fn launch() -> Outcome {
-  var run = Run.start(:launcher, Limits { venting_limit: 50, equalizing_tolerance: 500 })
+  var run = Run.start(:launcher, limits)
   while not run.has_ended() {
     reading = if Station.next_scan() is :ok(scan) { scan } else { no_signal }
     if Station.is_stop_pressed() { run.abort(:operator_stop) }
@@ -46,7 +47,8 @@ fn launch() -> Outcome {
 }
 ```
 
-- **Pressures are in millibars above the air outside,** so a vented trap reads about 0. Pass `none` for a gauge that has failed. The limits above are only examples. Building a `Limits` panics unless its venting limit is above 0 and its tolerance is 0 or more.
+- **Pressures are in millibars above the air outside,** so a vented trap reads about 0. Pass `none` for a gauge that has failed.
+- **The limits above are only examples,** and none has a default. The *purge limit* is the highest trap pressure that your purge can cause. Building a `Limits` panics unless its venting limit is above 0, its tolerance is 0 or more, and its purge limit is at least its venting limit.
 - **Call `advance` on every scan,** even while the run waits, since that's when it looks for danger.
 - **A command isn't sent again while the run waits for it.** Confirm it with `:moved(command)` when the part is in position. Never go by an earlier report, since a run shuts each inlet twice and locks the door twice.
 - **The package has no clock.** If a wait lasts too long, call `abort` with `:timed_out`, `:valve_fault`, `:lock_fault` or `:pig_stuck`.

@@ -1,4 +1,4 @@
-const limits = Limits { venting_limit: 50, equalizing_tolerance: 500 }
+const limits = Limits { venting_limit: 50, equalizing_tolerance: 500, purge_limit: 2000 }
 const pressurized = Reading { door: :shut, trap: 60_000, line: 60_000 }
 
 const vented = Reading { ..pressurized, trap: 0 }

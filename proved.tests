@@ -7,7 +7,8 @@ test "traps at the edges of their limits count as healthy, and pass a pig" {
     (most, most, most - 1, i32(0), most),
   )
 
-  site = HealthyTrap { limits: Limits { venting_limit, equalizing_tolerance }, empty, full, line }
+  limits = Limits { venting_limit, equalizing_tolerance, purge_limit: venting_limit }
+  site = HealthyTrap { limits, empty, full, line }
   (run, is_as_listed) = pass_a_pig(each(Trap.all), site)
   expect is_as_listed
   expect run.finish() == :completed

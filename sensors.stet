@@ -11,7 +11,9 @@ pub data Reading { door: DoorSwitch, trap: Millibars?, line: Millibars? }
 pub data Limits {
   venting_limit: Millibars where it > 0,
   equalizing_tolerance: Millibars where it >= 0,
-}
+  // The highest trap pressure that the site's purge can cause.
+  purge_limit: Millibars,
+} where purge_limit >= venting_limit
 
 // No real pressure is this far below the air's. A gauge with a broken wire often reads lower, and
 // would otherwise pass for a vented trap.

@@ -1,4 +1,4 @@
-const limits = Limits { venting_limit: 50, equalizing_tolerance: 500 }
+const limits = Limits { venting_limit: 50, equalizing_tolerance: 500, purge_limit: 2000 }
 
 fn gauges(trap: Millibars?, line: Millibars?) -> Reading { Reading { door: :shut, trap, line } }
 

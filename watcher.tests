@@ -2,7 +2,7 @@
 
 import ./pigtrap { Millibars }
 
-const limits = Limits { venting_limit: 50, equalizing_tolerance: 500 }
+const limits = Limits { venting_limit: 50, equalizing_tolerance: 500, purge_limit: 2000 }
 const vented = Reading { door: :shut, trap: 0, line: 60_000 }
 const equalized = Reading { ..vented, trap: 59_500 }
 

@@ -2,7 +2,7 @@
 
 import pigtrap { Command, Limits, Outcome, Reading, Run }
 
-const limits = Limits { venting_limit: 50, equalizing_tolerance: 500 }
+const limits = Limits { venting_limit: 50, equalizing_tolerance: 500, purge_limit: 2000 }
 const line_pressure: i32 = 60_000
 
 // Stands in for the control system's inputs and outputs. Its valves move at once.

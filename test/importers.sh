@@ -30,7 +30,7 @@ fn stop(take run: Run) {
 }
 
 fn main() {
-  var run = Run.start(:launcher, Limits { venting_limit: 50, equalizing_tolerance: 500 })
+  var run = Run.start(:launcher, Limits { venting_limit: 50, equalizing_tolerance: 500, purge_limit: 2000 })
   $1
 }
 END
@@ -87,10 +87,16 @@ write '(other, _) = proved.does_harm(:launcher, run.limits, [:bypass])
 { echo 'import acme/pigtrap/proved'; cat src/main.stet; } > main && mv main src/main.stet
 fails check 'not-listed'
 
-is_refused '_ = Limits { venting_limit: 0, equalizing_tolerance: 0 }
+is_refused '_ = Limits { venting_limit: 0, equalizing_tolerance: 0, purge_limit: 1 }
   stop(run)' '' 'literal-range.*venting_limit'
-is_refused '_ = Limits { venting_limit: 1, equalizing_tolerance: -1 }
+is_refused '_ = Limits { venting_limit: 1, equalizing_tolerance: -1, purge_limit: 1 }
   stop(run)' '' 'literal-range.*equalizing_tolerance'
+builds '_ = Limits { venting_limit: 50, equalizing_tolerance: 0, purge_limit: 50 }
+  stop(run)' ''
+is_refused '_ = Limits { venting_limit: 50, equalizing_tolerance: 0, purge_limit: 49 }
+  stop(run)' '' 'literal-range.*Limits'
+is_refused '_ = Limits { venting_limit: 50, equalizing_tolerance: 0 }
+  stop(run)' '' 'missing-field.*Limits'
 
 # Finishing a run too early builds, but its proof fails, so it can't be released.
 write 'run.abort(:operator_stop)

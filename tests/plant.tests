@@ -4,7 +4,7 @@
 
 import pigtrap { Action, Command, DoorSwitch, Event, Limits, Outcome, Reading, Run, Trap, Valve }
 
-const limits = Limits { venting_limit: 50, equalizing_tolerance: 500 }
+const limits = Limits { venting_limit: 50, equalizing_tolerance: 500, purge_limit: 2000 }
 const line_pressure: i32 = 60_000
 const line_valves: [Valve; 3] = [:kicker, :equalizer, :mainline]
 
