@@ -2,6 +2,7 @@ const limits = Limits { venting_limit: 50, equalizing_tolerance: 500, purge_limi
 const pressurized = Reading { door: :shut, trap: 60_000, line: 60_000 }
 
 const vented = Reading { ..pressurized, trap: 0 }
+const full_of_purge_gas = Reading { ..pressurized, trap: 2000 }
 
 const isolation: List<Command> = [
   :close(:kicker),
@@ -85,11 +86,17 @@ fn purging(trap: Trap = :launcher) -> Run {
   run
 }
 
-// Returns a run whose unlock has been commanded, and isn't confirmed yet.
-fn unlocking(trap: Trap = :launcher) -> Run {
+// Returns a run that has reached `load` or `unload`, and hasn't commanded the unlock.
+fn purged(trap: Trap = :launcher) -> Run {
   var run = purging(trap)
   expect run.accepts(:purged)
-  expect run.work(pressurized) == [:close(:purge)]
+  expect run.work(full_of_purge_gas) == [:close(:purge)]
+  run
+}
+
+// Returns a run whose unlock has been commanded, and isn't confirmed yet.
+fn unlocking(trap: Trap = :launcher) -> Run {
+  var run = purged(trap)
   expect run.advance(vented) == :move(:unlock_door)
   run
 }
@@ -116,7 +123,7 @@ test "the pressure is checked again just before the purge valve opens" {
   expect run.advance(vented) == :move(:lock_door)
   expect run.accepts(:moved(:lock_door))
   expect run.advance(Reading { ..vented, trap: each(50, 60_000) }) == :wait(:vented)
-  expect run.advance(Reading { ..vented, trap: 49 }) == :move(:open(:purge))
+  expect run.advance(Reading { ..vented, trap: each(10, 49) }) == :move(:open(:purge))
   _ = run.stop()
 }
 
@@ -143,6 +150,37 @@ test "the door stays locked until the pressure from the purge has gone" {
   expect not run.accepts(:pig_loaded)
   expect run.advance(vented) == :move(:unlock_door)
   _ = run.stop()
+}
+
+test "a trap at exactly the purge limit is left to vent, and then unlocked" {
+  var run = purged(each(Trap.all))
+  expect run.advance(full_of_purge_gas) == :wait(:vented)
+  expect run.advance(Reading { ..vented, trap: 10 }) == :move(:unlock_door)
+  _ = run.stop()
+}
+
+test "a trap that refills after its purge is never unlocked" {
+  var run = purged(each(Trap.all))
+  expect run.advance(Reading { ..vented, trap: each(2001, 60_000) }) == :move(:close(:kicker))
+  expect run.accepts(:moved(:close(:kicker)))
+  expect run.work(Reading { ..vented, trap: 10 }) == isolation[1..]
+  expect run.stop() == :aborted(:trap_refilled)
+}
+
+test "a refill counts from the purge valve's command, after a gauge fault and before the door" {
+  (reading, reason) = each(
+    (pressurized, AbortReason.trap_refilled),
+    (Reading { ..pressurized, door: :open }, AbortReason.trap_refilled),
+    (Reading { ..pressurized, line: none }, AbortReason.gauge_fault),
+  )
+
+  var run = Run.start(:receiver, limits)
+  _ = run.work(Reading { ..vented, door: :open })
+  expect run.advance(vented) == :move(:lock_door)
+  expect run.accepts(:moved(:lock_door))
+  expect run.advance(vented) == :move(:open(:purge))
+  expect run.work(reading) == isolation
+  expect run.stop() == :aborted(reason)
 }
 
 test "a launcher waits for a pig to be loaded, and a receiver for one to be unloaded" {

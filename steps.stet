@@ -14,6 +14,7 @@ pub type AbortReason =
   | pig_stuck
   | timed_out
   | operator_stop
+  | trap_refilled
 
 pub type Outcome = completed | aborted(AbortReason)
 
