@@ -29,7 +29,7 @@ fn is_harmless(edit run: Run, edit watcher: Watcher, call: Call) -> Bool {
   match call {
     :advance(reading) => {
       had_ended = run.has_ended()
-      watcher.see_reading(reading)
+      watcher.see_reading(reading, run.limits)
       if run.advance(reading) is :move(command) {
         if not watcher.permits(command, reading, run.limits) { return false }
         watcher.see_command(command)
@@ -66,6 +66,20 @@ spec fn agrees(watcher: Watcher, run: Run) -> Bool {
     and (watcher.is_checked_by_hand or not run.is_bypassed)
     and (watcher.has_switch_read_open or not run.has_seen_door_open)
     and (not run.has_ended() or at.lock is not :opening)
+    and (not watcher.has_purge_begun or has_begun_purge(run))
+    and (not watcher.has_refilled or is_done_with_door(run))
+}
+
+spec fn has_begun_purge(run: Run) -> Bool {
+  match run.step {
+    :isolate | :vent => false
+    :purge => run.is_signed_off or run.positions.purge is :opening | :open
+    else => true
+  }
+}
+
+spec fn is_done_with_door(run: Run) -> Bool {
+  run.step is :equalize | :kick | :shut_in(_) | :ended(_)
 }
 
 spec fn is_seen(part: Part, position: Position, to_open: Command, to_shut: Command) -> Bool {

@@ -17,6 +17,9 @@ pub data Watcher {
   // These two start again when the door's unlock is commanded.
   has_switch_read_open: Bool = false,
   is_checked_by_hand: Bool = false,
+  // Once the purge valve has been told to open, more pressure than a purge can cause is product.
+  has_purge_begun: Bool = false,
+  has_refilled: Bool = false,
 }
 
 pub fn Watcher.valve(self, valve: Valve) -> Part { @valves[Int(valve)] }
@@ -25,8 +28,11 @@ fn Watcher.part(self, command: Command) -> edit Part {
   if command is :open(valve) | :close(valve) { @valves[Int(valve)] } else { @lock }
 }
 
-pub fn Watcher.see_reading(edit self, reading: Reading) {
+pub fn Watcher.see_reading(edit self, reading: Reading, limits: Limits) {
   if reading.door is :open and @lock.state is :ajar | :open { @has_switch_read_open = true }
+  if @has_purge_begun and reading.trap is some(trap) and trap > limits.purge_limit {
+    @has_refilled = true
+  }
 }
 
 pub fn Watcher.see_command(edit self, command: Command) {
@@ -34,6 +40,7 @@ pub fn Watcher.see_command(edit self, command: Command) {
   part.awaited = command
   if command is :open(_) | :unlock_door or part.state is :open { part.state = :ajar }
 
+  if command is :open(:purge) { @has_purge_begun = true }
   if command is :unlock_door {
     @has_switch_read_open = false
     @is_checked_by_hand = false
@@ -60,7 +67,7 @@ pub fn Watcher.permits(self, command: Command, reading: Reading, limits: Limits)
   is_door_shut = @is_checked_by_hand or reading.door is :shut
 
   match command {
-    :unlock_door => is_vented
+    :unlock_door => is_vented and not @has_refilled
     :open(:purge) => is_vented and is_door_shut
     :open(:equalizer) => @is_door_proven(reading)
     :open(:kicker | :mainline) => @is_door_proven(reading) and is_equalized

@@ -61,13 +61,26 @@ test "the door and the purge valve need a trap that really reads vented" {
   expect not after([]).permits(command, Reading { ..vented, trap }, limits)
 }
 
+test "the door stays locked for good once the trap has read above the purge limit since the purge" {
+  var watcher = after([:open(:vent), :lock_door])
+  watcher.see_reading(equalized, limits)
+  watcher.see_command(:open(:purge))
+  watcher.see_reading(Reading { ..vented, trap: 2000 }, limits)
+  expect watcher.permits(:unlock_door, vented, limits)
+
+  if each(true, false) { watcher.see_command(:close(:purge)) }
+  watcher.see_reading(Reading { ..vented, trap: 2001 }, limits)
+  watcher.see_reading(vented, limits)
+  expect not watcher.permits(:unlock_door, vented, limits)
+}
+
 test "the kicker needs equal pressures, and a switch that read open since the unlock" {
   var watcher = after([:open(:vent), :lock_door])
-  watcher.see_reading(Reading { ..vented, door: :open })
+  watcher.see_reading(Reading { ..vented, door: :open }, limits)
   expect not watcher.permits(:open(:kicker), equalized, limits)
 
   watcher.see_command(:unlock_door)
-  watcher.see_reading(Reading { ..vented, door: :open })
+  watcher.see_reading(Reading { ..vented, door: :open }, limits)
   expect watcher.permits(:open(:kicker), equalized, limits)
 
   unsafe = each(
@@ -96,7 +109,7 @@ test "an unlock can't stand, nor a shut door stay unlocked, unless the trap read
 test "the kicker can't go on opening once the door stops reading shut" {
   ajar = Reading { ..equalized, door: each(:open, :faulty) }
   var watcher = after([:open(:vent), :unlock_door])
-  watcher.see_reading(Reading { ..vented, door: :open })
+  watcher.see_reading(Reading { ..vented, door: :open }, limits)
   watcher.see_command(:open(:kicker))
   expect watcher.lets_stand(equalized, limits) and not watcher.lets_stand(ajar, limits)
 
