@@ -2,7 +2,6 @@
 
 ## Open questions about the spec
 - **Should the trap be purged again after the door is shut?** The spec's order has one purge, before loading, and that's what is built. The air that came in at the door is still in the trap when it's equalized, which many gas sites don't allow.
-- **Should a trap that fills again after its purge be purged again?** If a valve leaks, the trap can return to line pressure during or after the purge. The run takes that for purge gas, waits for it to vent, and unlocks the door on a trap that may hold product. To purge again or abort, it would need the highest pressure that a purge can cause.
 - **What proves that the door is shut?** The spec doesn't say. A switch that is stuck at "shut" would pass a plain reading, so here the switch has to read open after the door is unlocked, and then shut. One such reading is enough, even from a switch that has read `faulty` or was bypassed before the purge. The alternative is to require the bypass for the rest of that run.
 - **May a purge rely on a switch that hasn't been proved?** The door can't be opened before the purge, so a switch that reads shut is believed. If it's stuck at "shut" with the door open, the purge gas reaches the crew. That holds even if the last run was aborted for that switch, since runs share nothing. The alternative is for the crew to confirm the door before every purge.
 - **What should a run do about a door that it finds open or unlocked?** It leaves the lock alone until the purge, and an abort before then doesn't lock it. If pressure returns while it waits for that door to be shut, it goes on waiting. The alternative is to abort, which would warn the crew but leave no run to lock the door.
@@ -22,11 +21,12 @@
 4. Every command is one that the current step allows, and purge is never skipped after a vent.
 5. A run can't be dropped. It ends completed or in a named abort, and either way the trap is isolated.
 6. Only the marked bypass stands in for the door switch, and a site that bans it can't build a program that calls it.
+7. The door is never unlocked once the trap has read above the purge limit since the purge valve was told to open.
 
 ## Other rules
 - A pressure of -1100 millibars or less is a gauge fault, since no vacuum is that deep. A fault in either gauge aborts the run.
-- If one reading shows several dangers, the abort names a gauge fault first, then pressure at the door, and then a door that isn't shut.
-- A trap at exactly the venting limit isn't vented, and one that's exactly the tolerance from the line is equalized.
+- If one reading shows several dangers, the abort names a gauge fault first, then pressure at the door or a refilled trap, and then a door that isn't shut.
+- A trap at exactly the venting limit isn't vented, one at exactly the purge limit hasn't refilled, and one that's exactly the tolerance from the line is equalized.
 - The purge valve opens only while the trap is below the venting limit.
 - The kicker opens only once the mainline valve is confirmed open.
 - An event that the run isn't waiting for is refused with `NotAwaited`, and isn't remembered. So a pig signaller's pulse has to be held until the run asks for it.

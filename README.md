@@ -65,7 +65,14 @@ fn launch() -> Outcome {
 | `kick` | Opens the mainline valve and the kicker, closes the equalizer, and waits for `:pig_launched` or `:pig_received` |
 | `shut_in` | Isolates the trap, whether the run completed or was aborted |
 
-From `vent` to `kick`, a run aborts by itself with `:gauge_fault` if a pressure is missing or impossible, with `:pressure_at_door` if the trap reaches the venting limit between the run's command to unlock or lock the door and the confirmation that it's locked, and with `:door_not_shut` if a door that it's locking or has locked stops reading shut without the bypass.
+From `vent` to `kick`, a run aborts by itself, with the first of these reasons that a reading shows:
+
+| Reason | When |
+|-|-|
+| `:gauge_fault` | A pressure is missing or impossible |
+| `:pressure_at_door` | The trap is at or above the venting limit, between the run's command to unlock or lock the door and the confirmation that it's locked |
+| `:trap_refilled` | The trap is above the purge limit, from the command to open the purge valve until the command to unlock |
+| `:door_not_shut` | A door that the run is locking or has locked stops reading shut, without the bypass |
 
 ## The bypass
 
@@ -84,7 +91,7 @@ These hold for any limits, any readings and any order of calls. A pressure is *p
 
 **When a command is issued,** going by that scan's reading and the moves that you've confirmed:
 - It's one that the table above gives for the current step, or an abort's lock of the door. `Step.allows` lists just those. Only an abort repeats a command that's under way or done.
-- The door is unlocked only when the trap reads a possible pressure below the venting limit, the vent is open and the trap is isolated.
+- The door is unlocked only when the trap reads a possible pressure below the venting limit, the vent is open and the trap is isolated. It's never unlocked once the trap has read above the purge limit since the purge valve was told to open.
 - The purge valve opens only on such a pressure, with the vent open and the door locked. The switch has to read shut, unless it's bypassed.
 - The kicker and the mainline valve open only when both pressures are possible and the trap is within the tolerance of the line. The kicker also waits for the mainline valve.
 - Those two and the equalizer open only when the door is proven shut, unless the bypass has been used since the unlock was commanded. The switch counts as having read open from that command on, even before it's confirmed.
@@ -104,7 +111,7 @@ The rules in those two lists are proved against watcher.stet, which keeps its ow
 - The steps come in the table's order, and only an abort cuts them short. `vent` and `equalize` end only on a reading that shows it, and `purge`, `load`, `unload` and `kick` only once their event is confirmed.
 - That event is accepted once, in its own step, and just while the purge valve, the lock or the kicker is confirmed open. A move can be confirmed only once, and only while it's that part's latest command.
 - After the vent is opened, the door isn't unlocked, the trap isn't opened to the line and the run doesn't complete until a purge has been confirmed with the purge and vent valves open.
-- A run aborts by itself in just the three cases above, on the scan that shows one, and with that reason.
+- A run aborts by itself in just the four cases above, on the scan that shows one, and with that reason.
 - An abort first takes back an unlock, or locks an unlocked door that reads shut. It then commands every inlet shut again, before it waits for anything. If the valves move, it ends the run whatever the sensors read, and the outcome names the first abort's reason.
 - The bypass is accepted just in `purge` and `close_door`, before the lock is commanded. No other method sets the switch aside, and no run begins with it set aside.
 - A run waits only for a pressure or a door reading that it lacks, or for an event that `confirm` would accept.

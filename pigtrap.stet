@@ -218,6 +218,10 @@ pub fn Run.advance(edit self, reading: Reading) -> Action {
   }
 
   // A dangerous reading aborts the run at once and by name, and no other reading does.
+  spec is_between_purge_and_unlock = (old @step is :purge
+      and (old @positions.purge is :opening | :open or old @is_signed_off))
+    or (old @step is :load | :unload and old @positions.lock is :shut)
+
   claim if is_working {
     if not is_possible(reading.trap) or not is_possible(reading.line) {
       @step is :shut_in(:aborted(:gauge_fault))
@@ -225,6 +229,10 @@ pub fn Run.advance(edit self, reading: Reading) -> Action {
         and reading.trap is some(trap)
         and trap >= @limits.venting_limit {
       @step is :shut_in(:aborted(:pressure_at_door))
+    } else if is_between_purge_and_unlock
+        and reading.trap is some(trap)
+        and trap > @limits.purge_limit {
+      @step is :shut_in(:aborted(:trap_refilled))
     } else if old @positions.lock is :closing | :shut
         and reading.door is not :shut
         and not old @is_bypassed {
@@ -355,11 +363,21 @@ fn Run.hazard(self, reading: Reading) -> AbortReason? {
 
   is_door_free = @positions.was_issued(:unlock_door) or @positions.is_under_way(:lock_door)
   if is_door_free and not reading.is_vented(@limits) { return :pressure_at_door }
+  if @relies_on_purge() and reading.is_above_purge_limit(@limits) { return :trap_refilled }
   if @positions.was_issued(:lock_door) and not @takes_door_as_shut(reading) {
     return :door_not_shut
   }
 
   none
+}
+
+// From the purge valve's command until the unlock's, only purge gas should be in the trap.
+fn Run.relies_on_purge(self) -> Bool {
+  match @step {
+    :purge => @positions.was_issued(:open(:purge)) or @is_signed_off
+    :load | :unload => not @positions.was_issued(:unlock_door)
+    else => false
+  }
 }
 
 fn Run.takes_door_as_shut(self, reading: Reading) -> Bool { @is_bypassed or reading.door is :shut }

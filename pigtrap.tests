@@ -350,9 +350,11 @@ test "pressure behind an unlocked door aborts the run, and leaves the vent open"
 }
 
 test "a locked door that stops reading shut aborts the run" {
-  ajar = Reading { ..pressurized, door: each(DoorSwitch.open, DoorSwitch.faulty) }
-  var run = if each(true, false) { purging() } else { equalizing() }
-  expect run.work(ajar) == isolation
+  door = each(DoorSwitch.open, DoorSwitch.faulty)
+  is_purging = each(true, false)
+  var run = if is_purging { purging() } else { equalizing() }
+  reading = if is_purging { full_of_purge_gas } else { pressurized }
+  expect run.work(Reading { ..reading, door }) == isolation
   expect run.stop() == :aborted(:door_not_shut)
 }
 

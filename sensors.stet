@@ -29,6 +29,10 @@ pub fn Reading.is_vented(self, limits: Limits) -> Bool {
   @trap is some(trap) and trap < limits.venting_limit
 }
 
+pub fn Reading.is_above_purge_limit(self, limits: Limits) -> Bool {
+  @trap is some(trap) and trap > limits.purge_limit
+}
+
 pub fn Reading.is_equalized(self, limits: Limits) -> Bool {
   @trap is some(trap)
     and @line is some(line)

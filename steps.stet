@@ -4,7 +4,7 @@ import ./valves { Command }
 
 pub type Trap = launcher | receiver
 
-// The sequencer raises the first three by itself. The control system may give any of them.
+// The sequencer raises the first three and the last by itself. The control system may give any.
 pub type AbortReason =
   | gauge_fault
   | door_not_shut
