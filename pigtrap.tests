@@ -470,10 +470,69 @@ test "a slow unlock doesn't finish once the trap has shown pressure" {
   expect run.stop() == :aborted(:pressure_at_door)
 }
 
-test "an abort doesn't lock a door that may be standing open" {
+test "an abort doesn't lock a door that reads open" {
   var run = unlocked()
   run.abort(:operator_stop)
-  expect run.work(Reading { ..vented, door: each(DoorSwitch.open, DoorSwitch.faulty) }) == isolation
+  expect run.work(Reading { ..vented, door: :open }) == isolation
+  expect run.stop() == :aborted(:operator_stop)
+}
+
+// Returns a launcher at `close_door`, whose switch has read the same all along.
+fn loaded_with_switch_stuck(door: DoorSwitch) -> Run {
+  reading = Reading { ..vented, door }
+  var run = Run.start(:launcher, limits)
+  _ = run.work(reading)
+  expect run.accepts_bypass()
+  for event in [Event.purged, :pig_loaded] {
+    _ = run.work(reading)
+    expect run.accepts(event)
+  }
+
+  expect run.work(reading) == [] and run.step == :close_door
+  run
+}
+
+test "an abort locks a door whose switch is dead or bypassed, and doesn't wait for the lock" {
+  (door, is_bypassed) =
+    each((DoorSwitch.faulty, true), (DoorSwitch.faulty, false), (DoorSwitch.open, true))
+
+  reading = Reading { ..pressurized, door }
+  var run = loaded_with_switch_stuck(door)
+  if is_bypassed { expect run.accepts_bypass() }
+  for command in lock_and_isolation { expect run.advance(reading) == :move(command) }
+  for command in isolation { expect run.accepts(:moved(command)) }
+  expect run.advance(reading) == :step_done and run.has_ended()
+  expect run.stop() == :aborted(:pressure_at_door)
+}
+
+test "a bypass before the purge doesn't let an abort lock a door that reads open after loading" {
+  var run = loaded_with_switch_stuck(:open)
+  expect run.work(Reading { ..pressurized, door: :open }) == isolation
+  expect run.stop() == :aborted(:pressure_at_door)
+}
+
+// Returns a run whose `vent` step has just ended, with its door as it was found.
+fn just_vented() -> Run {
+  var run = Run.start(:launcher, limits)
+  _ = run.work(pressurized)
+  expect run.advance(vented) == :step_done and run.step == :purge
+  run
+}
+
+test "an abort after the vent locks a door that the run found unlocked" {
+  var run = just_vented()
+  run.abort(:operator_stop)
+  expect run.work(Reading { ..vented, door: each(:shut, :faulty) }) == lock_and_isolation
+  expect run.stop() == :aborted(:operator_stop)
+}
+
+test "an abort during the vent leaves the lock alone" {
+  ajar = Reading { ..pressurized, door: :open }
+  var run = Run.start(:launcher, limits)
+  expect run.work(ajar) == isolation + [:open(:vent)]
+  expect run.advance(ajar) == :wait(:vented)
+  run.abort(:operator_stop)
+  expect run.work(pressurized) == isolation
   expect run.stop() == :aborted(:operator_stop)
 }
 
