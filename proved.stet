@@ -38,6 +38,13 @@ fn is_harmless(edit run: Run, edit watcher: Watcher, call: Call) -> Bool {
       // A danger at the door is answered on the scan that shows it.
       if not watcher.lets_stand(reading, run.limits) { return false }
       if not had_ended and watcher.is_door_a_danger(reading, run.limits) { return false }
+
+      // After the vent, no scan of an abort leaves the door free, so the last one doesn't.
+      if run.step is :purge { watcher.has_vent_ended = true }
+      is_aborted = not had_ended and run.step is :shut_in(:aborted(_)) | :ended(:aborted(_))
+      if is_aborted and watcher.has_vent_ended and watcher.is_door_left_free(reading) {
+        return false
+      }
     }
     :confirm(event) => {
       run.confirm(event) catch _ { return true }
@@ -63,7 +70,7 @@ spec fn agrees(watcher: Watcher, run: Run) -> Bool {
     and is_seen(watcher.valve(:vent), at.vent, :open(:vent), :close(:vent))
     and is_seen(watcher.lock, at.lock, :unlock_door, :lock_door)
     and (at.lock is not :unknown or watcher.lock == Part {})
-    and (watcher.is_checked_by_hand or not run.is_bypassed)
+    and watcher.is_checked_by_hand == run.is_bypassed
     and (watcher.has_switch_read_open or not run.has_seen_door_open)
     and (not run.has_ended() or at.lock is not :opening)
     and (not watcher.has_purge_begun or has_begun_purge(run))

@@ -20,6 +20,8 @@ pub data Watcher {
   // Once the purge valve has been told to open, more pressure than a purge can cause is product.
   has_purge_begun: Bool = false,
   has_refilled: Bool = false,
+  // From here on, the run answers for the door, however it found it.
+  has_vent_ended: Bool = false,
 }
 
 pub fn Watcher.valve(self, valve: Valve) -> Part { @valves[Int(valve)] }
@@ -86,6 +88,13 @@ pub fn Watcher.lets_stand(self, reading: Reading, limits: Limits) -> Bool {
 // Whether the crew could open a shut door on a trap that isn't known to be vented.
 pub fn Watcher.is_door_a_danger(self, reading: Reading, limits: Limits) -> Bool {
   @lock.state is :open and reading.door is :shut and not @permits(:unlock_door, reading, limits)
+}
+
+// Whether the door is neither locked nor being locked, though nothing shows that it's standing
+// open.
+pub fn Watcher.is_door_left_free(self, reading: Reading) -> Bool {
+  is_secured = @lock.state is :shut or @lock.awaited == :lock_door
+  not is_secured and (@is_checked_by_hand or reading.door is not :open)
 }
 
 fn Watcher.is_door_proven(self, reading: Reading) -> Bool {

@@ -1,6 +1,6 @@
 // The proof that a run does no harm is worth only as much as the watcher objects to.
 
-import ./pigtrap { Millibars }
+import ./pigtrap { DoorSwitch, Millibars }
 
 const limits = Limits { venting_limit: 50, equalizing_tolerance: 500, purge_limit: 2000 }
 const vented = Reading { door: :shut, trap: 0, line: 60_000 }
@@ -104,6 +104,20 @@ test "an unlock can't stand, nor a shut door stay unlocked, unless the trap read
 
   watcher.see_command(:lock_door)
   expect watcher.lets_stand(unsafe, limits) and not watcher.is_door_a_danger(unsafe, limits)
+}
+
+test "a door is left free unless it's locked, being locked, or reads open with no check by hand" {
+  door = each(DoorSwitch.all)
+  reading = Reading { ..vented, door }
+  var watcher = if each(true, false) { after([]) } else { after([:open(:vent), :unlock_door]) }
+  expect watcher.is_door_left_free(reading) == (door is not :open)
+
+  watcher.is_checked_by_hand = true
+  expect watcher.is_door_left_free(reading)
+
+  watcher.see_command(:lock_door)
+  expect not watcher.is_door_left_free(reading)
+  expect watcher.see_confirmation(:lock_door) and not watcher.is_door_left_free(reading)
 }
 
 test "the kicker can't go on opening once the door stops reading shut" {
