@@ -4,8 +4,7 @@
 - **Should the trap be purged again after the door is shut?** The spec's order has one purge, before loading, and that's what is built. The air that came in at the door is still in the trap when it's equalized, which many gas sites don't allow.
 - **What proves that the door is shut?** The spec doesn't say. A switch that is stuck at "shut" would pass a plain reading, so here the switch has to read open after the door is unlocked, and then shut. One such reading is enough, even from a switch that has read `faulty` or was bypassed before the purge. The alternative is to require the bypass for the rest of that run.
 - **May a purge rely on a switch that hasn't been proved?** The door can't be opened before the purge, so a switch that reads shut is believed. If it's stuck at "shut" with the door open, the purge gas reaches the crew. That holds even if the last run was aborted for that switch, since runs share nothing. The alternative is for the crew to confirm the door before every purge.
-- **What should a run do about a door that it finds open or unlocked?** It leaves the lock alone until the purge, and an abort before then doesn't lock it. If pressure returns while it waits for that door to be shut, it goes on waiting. The alternative is to abort, which would warn the crew but leave no run to lock the door.
-- **Should an abort lock a door that may be standing open?** It does if the unlock isn't confirmed yet, and otherwise only if the switch reads shut. So a shut door with a dead switch stays unlocked, even under pressure. And if a lock's bolt keeps an open door from shutting, it has to be drawn by hand before the next run can purge.
+- **What should a run do about a door that it finds open or unlocked?** If pressure returns while it waits for that door to be shut, it goes on waiting. The alternative is to abort, which would warn the crew but leave no run to lock the door.
 - **Should a kicker that's still opening be shut if the pressures drift apart?** They're compared only when it's commanded, since a difference after that is what drives the pig. The alternative is to abort until it's confirmed open, which could stop healthy launches.
 - **May the bypass cover more than the kicker?** The spec names only the kicker valve. But the purge, equalizing and mainline valves would also blow through an open door, so they wait for the door too, and the bypass covers them.
 - **How does the package know that a valve has moved, the purge is done or the pig has gone?** The spec gives it only the door switch and two pressures, so the control system confirms each of these.
@@ -22,6 +21,7 @@
 5. A run can't be dropped. It ends completed or in a named abort, and either way the trap is isolated.
 6. Only the marked bypass stands in for the door switch, and a site that bans it can't build a program that calls it.
 7. The door is never unlocked once the trap has read above the purge limit since the purge valve was told to open.
+8. After the vent, an aborted run never ends without having commanded a free door locked, unless its switch reads open with no bypass.
 
 ## Other rules
 - A pressure of -1100 millibars or less is a gauge fault, since no vacuum is that deep. A fault in either gauge aborts the run.
@@ -32,7 +32,7 @@
 - An event that the run isn't waiting for is refused with `NotAwaited`, and isn't remembered. So a pig signaller's pulse has to be held until the run asks for it.
 - The bypass is refused with `NotAtDoor` unless the step is `purge` or `close_door` and the lock hasn't been commanded yet. A switch that fails after that aborts the run.
 - An abort commands all four inlets shut again, all before it waits for any, and leaves the vent as it is. While one isn't confirmed shut, the run doesn't end.
-- An abort locks a door that it had unlocked, if the switch reads shut or the unlock isn't confirmed yet. That command comes before the inlets', and the run doesn't wait for it.
+- Once the `vent` step has ended, an abort locks any door that isn't locked or being locked, even one that the run found unlocked. It holds back only on a scan where the switch reads open, with no bypass in force and no unlock under way. That command comes before the inlets', and the run doesn't wait for it. An abort in `isolate` or `vent` leaves the lock alone.
 - A second abort keeps the first one's reason. An abort after the pig has passed, but before the trap is isolated, still ends the run as aborted.
 - A switch that reads open counts toward the door's proof from the scan after the unlock is commanded, even if the unlock isn't confirmed yet. The door can move before that confirmation arrives, and the reading shows just as well that the switch isn't stuck.
 - No reading aborts a run that's isolating its trap, so a door switch that fails after the pig has passed doesn't keep the run from completing.

@@ -103,16 +103,18 @@ These hold for any limits, any readings and any order of calls. A pressure is *p
 
 **After every scan,** until the run has ended:
 - Unless the trap reads a possible pressure below the venting limit, no unlock is still under way, and a door that the run unlocked has had its lock commanded if it reads shut.
+- If the run was aborted after `vent` ended, its door is locked or has had its lock commanded, unless the switch reads open with no bypass. That includes a door that the run found unlocked, and the scan that ends the run.
 - The kicker isn't still opening unless the door is proven shut or bypassed. Its pressures are compared only when it's commanded.
 
-The rules in those two lists are proved against watcher.stet, which keeps its own record of the commands and confirmations. They don't cover a part that the run found open and hasn't yet shut.
+The rules in those two lists are proved against watcher.stet, which keeps its own record of the commands and confirmations. Unless they say so, they don't cover a part that the run found open and hasn't yet shut.
 
 **Over a run:**
 - The steps come in the table's order, and only an abort cuts them short. `vent` and `equalize` end only on a reading that shows it, and `purge`, `load`, `unload` and `kick` only once their event is confirmed.
 - That event is accepted once, in its own step, and just while the purge valve, the lock or the kicker is confirmed open. A move can be confirmed only once, and only while it's that part's latest command.
 - After the vent is opened, the door isn't unlocked, the trap isn't opened to the line and the run doesn't complete until a purge has been confirmed with the purge and vent valves open.
 - A run aborts by itself in just the four cases above, on the scan that shows one, and with that reason.
-- An abort first takes back an unlock, or locks an unlocked door that reads shut. It then commands every inlet shut again, before it waits for anything. If the valves move, it ends the run whatever the sensors read, and the outcome names the first abort's reason.
+- Once `vent` has ended, an abort first locks a door that isn't locked or being locked. It holds back just on a scan where the switch reads open, with no bypass in force and no unlock under way. An abort before then leaves the lock alone.
+- An abort commands every inlet shut again, before it waits for anything. If the valves move, it ends the run whatever the sensors read, and the outcome names the first abort's reason.
 - The bypass is accepted just in `purge` and `close_door`, before the lock is commanded. No other method sets the switch aside, and no run begins with it set aside.
 - A run waits only for a pressure or a door reading that it lacks, or for an event that `confirm` would accept.
 - A healthy trap completes its run, with the table's commands in order. This proof is for a trap that does each thing by the next scan, and whose pressures are steady once it's vented or on line.

@@ -52,6 +52,8 @@ pub unique type Run {
   pub readonly limits: Limits,
   pub readonly step: Step = :isolate,
   pub readonly positions: Positions = Positions {},
+  // Whether the `vent` step has ended. From then on, the run answers for the door.
+  pub readonly is_past_vent: Bool = false,
   // Whether the switch has read open since this run unlocked the door, and so isn't stuck at shut.
   pub readonly has_seen_door_open: Bool = false,
   // Whether the crew's word stands in for the door switch.
@@ -60,6 +62,11 @@ pub unique type Run {
   pub readonly is_signed_off: Bool = false,
 } must finish
   claim @has_positions_for_step()
+  // Even an aborted run knows whether its vent had ended. Until it has, the lock is left alone.
+  claim @step is :shut_in(:aborted(_)) | :ended(:aborted(_))
+    or @is_past_vent == (@step is not :isolate | :vent)
+  claim every pub method { @is_past_vent == (old @is_past_vent or @step is :purge) }
+  claim @is_past_vent or @positions.lock is :unknown
   // Only the bypass sets the door switch aside.
   claim every pub method except [bypass_door_proof] {
     if @is_bypassed { old @is_bypassed }
@@ -191,9 +198,12 @@ pub fn Run.advance(edit self, reading: Reading) -> Action {
     }
   }
 
-  // An abort locks a free door before it does anything else.
-  spec is_lock_due =
-    old @positions.lock is :opening or (old @positions.lock is :open and reading.door is :shut)
+  // After the vent, an abort locks a free door before it does anything else.
+  spec is_lock_due = old @is_past_vent and match old @positions.lock {
+    :opening => true
+    :unknown | :open => reading.door is :shut | :faulty or old @is_bypassed
+    :closing | :shut => false
+  }
 
   claim if @step is :shut_in(_) or old @step is :shut_in(_) {
     (result is :move(:lock_door)) == is_lock_due
@@ -253,6 +263,7 @@ pub fn Run.advance(edit self, reading: Reading) -> Action {
     }
     :wait(_) => {}
     :step_done => {
+      if @step is :vent { @is_past_vent = true }
       @step = @step.next(@trap)
       @is_signed_off = false
     }
@@ -436,11 +447,12 @@ fn Run.shut_inlets(self) -> Action? {
 }
 
 // An abort mustn't leave an unlock to finish later, or a shut door free to be opened on a trap that
-// may be filling. This comes before the inlets, which were all confirmed shut before the unlock.
-// The run doesn't wait for this lock, since the trap is isolated without it.
+// may be filling. This comes before the inlets, which are all confirmed shut while the door is
+// free. The run doesn't wait for this lock, since the trap is isolated without it.
 fn Run.relock(self, reading: Reading) -> Action? {
-  is_free = @positions.lock is :opening or (@positions.lock is :open and reading.door is :shut)
-  if is_free { :move(:lock_door) } else { none }
+  if not @is_past_vent or @positions.was_issued(:lock_door) { return none }
+  stands_open = reading.door is :open and not @is_bypassed and @positions.lock is not :opening
+  if stands_open { none } else { :move(:lock_door) }
 }
 
 fn Run.wait_for_inlets(self) -> Action? {

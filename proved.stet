@@ -73,6 +73,7 @@ spec fn agrees(watcher: Watcher, run: Run) -> Bool {
     and watcher.is_checked_by_hand == run.is_bypassed
     and (watcher.has_switch_read_open or not run.has_seen_door_open)
     and (not run.has_ended() or at.lock is not :opening)
+    and watcher.has_vent_ended == run.is_past_vent
     and (not watcher.has_purge_begun or has_begun_purge(run))
     and (not watcher.has_refilled or is_done_with_door(run))
 }
@@ -156,7 +157,7 @@ pub fn abort_and_obey(edit run: Run, reason: AbortReason, readings: [Reading; 6]
 spec fn calls_to_end(run: Run) -> Int {
   at = run.positions
   open_inlets = [at.kicker, at.equalizer, at.mainline, at.purge].count(inlet => inlet is not :shut)
-  open_inlets + (if at.lock is :opening | :open { 1 } else { 0 }) + 1
+  open_inlets + (if at.lock is :closing | :shut { 0 } else { 1 }) + 1
 }
 
 // A trap with working sensors, whose gauge reads `empty` once it's vented and `full` on line.
