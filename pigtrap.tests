@@ -526,6 +526,22 @@ test "an abort after the vent locks a door that the run found unlocked" {
   expect run.stop() == :aborted(:operator_stop)
 }
 
+test "the crew isn't asked to shut a door with pressure behind it, which is locked once it's shut" {
+  reading = Reading { ..vented, door: :open, trap: each(50, 60_000) }
+  var run = just_vented()
+  expect run.advance(Reading { ..reading, trap: 49 }) == :wait(:door_shut)
+  expect run.advance(reading) == :move(:close(:kicker))
+  expect run.accepts(:moved(:close(:kicker)))
+  expect run.work(Reading { ..reading, door: :shut }) == [Command.lock_door] + isolation[1..]
+  expect run.stop() == :aborted(:pressure_at_door)
+}
+
+test "pressure before the door is first locked aborts the run, whatever the switch reads" {
+  var run = just_vented()
+  expect run.work(Reading { ..vented, door: each(:shut, :faulty), trap: 50 }) == lock_and_isolation
+  expect run.stop() == :aborted(:pressure_at_door)
+}
+
 test "an abort during the vent leaves the lock alone" {
   ajar = Reading { ..pressurized, door: :open }
   var run = Run.start(:launcher, limits)
