@@ -30,9 +30,15 @@ fn is_harmless(edit run: Run, edit watcher: Watcher, call: Call) -> Bool {
     :advance(reading) => {
       had_ended = run.has_ended()
       watcher.see_reading(reading, run.limits)
-      if run.advance(reading) is :move(command) {
-        if not watcher.permits(command, reading, run.limits) { return false }
-        watcher.see_command(command)
+      match run.advance(reading) {
+        :move(command) => {
+          if not watcher.permits(command, reading, run.limits) { return false }
+          watcher.see_command(command)
+        }
+        :wait(condition) => if not watcher.permits_wait(condition, reading, run.limits) {
+          return false
+        }
+        :step_done => {}
       }
 
       // A danger at the door is answered on the scan that shows it.

@@ -2,7 +2,7 @@
 // call harm. It's here for proved.stet. It shares no code with a run and reads none of its fields,
 // so a slip in how a run keeps track of its valves can't hide from it.
 
-import ./pigtrap { Command, Limits, Reading, Valve }
+import ./pigtrap { Command, Condition, Limits, Reading, Valve }
 
 // A part may be `ajar` from the moment that it's told to open, or to leave the open position.
 pub type State = as_found | shut | ajar | open
@@ -75,6 +75,15 @@ pub fn Watcher.permits(self, command: Command, reading: Reading, limits: Limits)
     :open(:kicker | :mainline) => @is_door_proven(reading) and is_equalized
     :open(:vent) | :close(_) | :lock_door => true
   }
+}
+
+// Whether the run may wait for this now. It mustn't keep the crew at a door with pressure behind
+// it.
+pub fn Watcher.permits_wait(self, condition: Condition, reading: Reading, limits: Limits) -> Bool {
+  is_for_crew_at_door =
+    condition is :door_shut | :door_opened | :confirmation(:pig_loaded | :pig_unloaded)
+
+  not is_for_crew_at_door or @permits(:unlock_door, reading, limits)
 }
 
 // A slow part may move on any scan until it's confirmed, so an unlock or an opening of the kicker

@@ -106,6 +106,15 @@ test "an unlock can't stand, nor a shut door stay unlocked, unless the trap read
   expect watcher.lets_stand(unsafe, limits) and not watcher.is_door_a_danger(unsafe, limits)
 }
 
+test "the crew can't be kept at the door unless the trap reads vented" {
+  condition: Condition =
+    each(:door_shut, :door_opened, :confirmation(:pig_loaded), :confirmation(:pig_unloaded))
+
+  unsafe = Reading { ..vented, trap: each(50, -1100, none) }
+  expect after([]).permits_wait(condition, vented, limits)
+  expect not after([]).permits_wait(condition, unsafe, limits)
+}
+
 test "a door is left free unless it's locked, being locked, or reads open with no check by hand" {
   door = each(DoorSwitch.all)
   reading = Reading { ..vented, door }
