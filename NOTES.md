@@ -4,7 +4,6 @@
 - **Should the trap be purged again after the door is shut?** The spec's order has one purge, before loading, and that's what is built. The air that came in at the door is still in the trap when it's equalized, which many gas sites don't allow.
 - **What proves that the door is shut?** The spec doesn't say. A switch that is stuck at "shut" would pass a plain reading, so here the switch has to read open after the door is unlocked, and then shut. One such reading is enough, even from a switch that has read `faulty` or was bypassed before the purge. The alternative is to require the bypass for the rest of that run.
 - **May a purge rely on a switch that hasn't been proved?** The door can't be opened before the purge, so a switch that reads shut is believed. If it's stuck at "shut" with the door open, the purge gas reaches the crew. That holds even if the last run was aborted for that switch, since runs share nothing. The alternative is for the crew to confirm the door before every purge.
-- **What should a run do about a door that it finds open or unlocked?** If pressure returns while it waits for that door to be shut, it goes on waiting. The alternative is to abort, which would warn the crew but leave no run to lock the door.
 - **Should a kicker that's still opening be shut if the pressures drift apart?** They're compared only when it's commanded, since a difference after that is what drives the pig. The alternative is to abort until it's confirmed open, which could stop healthy launches.
 - **May the bypass cover more than the kicker?** The spec names only the kicker valve. But the purge, equalizing and mainline valves would also blow through an open door, so they wait for the door too, and the bypass covers them.
 - **How does the package know that a valve has moved, the purge is done or the pig has gone?** The spec gives it only the door switch and two pressures, so the control system confirms each of these.
@@ -27,6 +26,7 @@
 - A pressure of -1100 millibars or less is a gauge fault, since no vacuum is that deep. A fault in either gauge aborts the run.
 - If one reading shows several dangers, the abort names a gauge fault first, then pressure at the door or a refilled trap, and then a door that isn't shut.
 - A trap at exactly the venting limit isn't vented, one at exactly the purge limit hasn't refilled, and one that's exactly the tolerance from the line is equalized.
+- A run that finds its door open or unlocked leaves the lock alone until `vent` has ended. From then until the door is first confirmed locked, a trap at or above the venting limit aborts the run, whatever the switch reads.
 - The purge valve opens only while the trap is below the venting limit.
 - The kicker opens only once the mainline valve is confirmed open.
 - An event that the run isn't waiting for is refused with `NotAwaited`, and isn't remembered. So a pig signaller's pulse has to be held until the run asks for it.

@@ -70,7 +70,7 @@ From `vent` to `kick`, a run aborts by itself, with the first of these reasons t
 | Reason | When |
 |-|-|
 | `:gauge_fault` | A pressure is missing or impossible |
-| `:pressure_at_door` | The trap is at or above the venting limit, between the run's command to unlock or lock the door and the confirmation that it's locked |
+| `:pressure_at_door` | The trap is at or above the venting limit, whatever the switch reads, from the end of `vent` until the door is first confirmed locked, or from the command to unlock until it's confirmed locked again |
 | `:trap_refilled` | The trap is above the purge limit, from the command to open the purge valve until the command to unlock |
 | `:door_not_shut` | A door that the run is locking or has locked stops reading shut, without the bypass |
 
@@ -103,6 +103,7 @@ These hold for any limits, any readings and any order of calls. A pressure is *p
 
 **After every scan,** until the run has ended:
 - Unless the trap reads a possible pressure below the venting limit, no unlock is still under way, and a door that the run unlocked has had its lock commanded if it reads shut.
+- Unless the trap reads such a pressure, the run isn't waiting for the crew to shut or open the door, or to load or unload a pig.
 - If the run was aborted after `vent` ended, its door is locked or has had its lock commanded, unless the switch reads open with no bypass. That includes a door that the run found unlocked, and the scan that ends the run.
 - The kicker isn't still opening unless the door is proven shut or bypassed. Its pressures are compared only when it's commanded.
 

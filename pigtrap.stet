@@ -235,7 +235,8 @@ pub fn Run.advance(edit self, reading: Reading) -> Action {
   claim if is_working {
     if not is_possible(reading.trap) or not is_possible(reading.line) {
       @step is :shut_in(:aborted(:gauge_fault))
-    } else if old @positions.lock is :opening | :open | :closing
+    } else if old @step is not :vent
+        and old @positions.lock is not :shut
         and reading.trap is some(trap)
         and trap >= @limits.venting_limit {
       @step is :shut_in(:aborted(:pressure_at_door))
@@ -372,7 +373,7 @@ fn Run.hazard(self, reading: Reading) -> AbortReason? {
   if @step is :isolate | :shut_in(_) | :ended(_) { return none }
   if reading.has_gauge_fault() { return :gauge_fault }
 
-  is_door_free = @positions.was_issued(:unlock_door) or @positions.is_under_way(:lock_door)
+  is_door_free = @is_past_vent and not @positions.is_done(:lock_door)
   if is_door_free and not reading.is_vented(@limits) { return :pressure_at_door }
   if @relies_on_purge() and reading.is_above_purge_limit(@limits) { return :trap_refilled }
   if @positions.was_issued(:lock_door) and not @takes_door_as_shut(reading) {
