@@ -21,6 +21,7 @@
 6. Only the marked bypass stands in for the door switch, and a site that bans it can't build a program that calls it.
 7. The door is never unlocked once the trap has read above the purge limit since the purge valve was told to open.
 8. After the vent, an aborted run never ends without having commanded a free door locked, unless its switch reads open with no bypass.
+9. Every run begins at `isolate`, knowing no positions. There's no public way to get one that's already under way.
 
 ## Other rules
 - A pressure of -1100 millibars or less is a gauge fault, since no vacuum is that deep. A fault in either gauge aborts the run.

@@ -110,6 +110,7 @@ These hold for any limits, any readings and any order of calls. A pressure is *p
 The rules in those two lists are proved against watcher.stet, which keeps its own record of the commands and confirmations. Unless they say so, they don't cover a part that the run found open and hasn't yet shut.
 
 **Over a run:**
+- `Run.start` gives a run at `isolate` that knows no positions.
 - The steps come in the table's order, and only an abort cuts them short. `vent` and `equalize` end only on a reading that shows it, and `purge`, `load`, `unload` and `kick` only once their event is confirmed.
 - That event is accepted once, in its own step, and just while the purge valve, the lock or the kicker is confirmed open. A move can be confirmed only once, and only while it's that part's latest command.
 - After the vent is opened, the door isn't unlocked, the trap isn't opened to the line and the run doesn't complete until a purge has been confirmed with the purge and vent valves open.
@@ -126,6 +127,7 @@ The rules in those two lists are proved against watcher.stet, which keeps its ow
 - That a trap with slow valves completes its run, that one with a dead switch does with the bypass, and that a new run can follow an abort at any moment. These run against a simulated trap with failing sensors. The proofs are each about one run.
 - That an abort ends the run without waiting for its lock.
 - That a program can't be built if it drops, reuses or makes up a run, or calls a bypass that it has banned, and that its proof fails if it could `finish` a run early.
+- That `Run.start` is the only public way to get a run, and that only a run's own methods can change it. test/interface.sh checks that against the package's public interface.
 - That the example above passes its proof, and waits for each part to arrive when that part is slow.
 
 ## What's checked at run time
