@@ -73,6 +73,12 @@ pub unique type Run {
   }
   // Only a reading shows that the switch isn't stuck.
   claim every pub method except [advance] { @has_seen_door_open == old @has_seen_door_open }
+  // A part counts as moving only once it has been given its command.
+  claim every pub method except [advance] {
+    every command: Command {
+      if @positions.is_under_way(command) { (old @positions).is_under_way(command) }
+    }
+  }
   // A part counts as in position only once its move has been confirmed.
   claim every pub method except [confirm] {
     every command: Command {
@@ -285,10 +291,6 @@ pub fn Run.confirm(edit self, event: Event) fails NotAwaited {
     }
   }
 
-  claim every command: Command {
-    if @positions.is_under_way(command) { (old @positions).is_under_way(command) }
-  }
-
   if not @awaits(event) { fail NotAwaited { event } }
   if event is :moved(command) {
     @positions = @positions.after_confirming(command)
@@ -343,10 +345,6 @@ pub fn Run.abort(edit self, reason: AbortReason) {
   } else {
     @step == :shut_in(:aborted(reason))
       and @positions == Positions { vent: old @positions.vent, lock: old @positions.lock }
-  }
-
-  claim every command: Command {
-    if @positions.is_under_way(command) { (old @positions).is_under_way(command) }
   }
 
   if @step is :shut_in(:aborted(_)) | :ended(_) { return }
