@@ -1,16 +1,7 @@
 # Notes
 
 ## Open questions about the spec
-- **Should the trap be purged again after the door is shut?** The spec's order has one purge, before loading, and that's what is built. The air that came in at the door is still in the trap when it's equalized, which many gas sites don't allow.
-- **What proves that the door is shut?** The spec doesn't say. A switch that is stuck at "shut" would pass a plain reading, so here the switch has to read open after the door is unlocked, and then shut. One such reading is enough, even from a switch that has read `faulty` or was bypassed before the purge. The alternative is to require the bypass for the rest of that run.
-- **May a purge rely on a switch that hasn't been proved?** The door can't be opened before the purge, so a switch that reads shut is believed. If it's stuck at "shut" with the door open, the purge gas reaches the crew. That holds even if the last run was aborted for that switch, since runs share nothing. The alternative is for the crew to confirm the door before every purge.
-- **Should a kicker that's still opening be shut if the pressures drift apart?** They're compared only when it's commanded, since a difference after that is what drives the pig. The alternative is to abort until it's confirmed open, which could stop healthy launches.
-- **May the bypass cover more than the kicker?** The spec names only the kicker valve. But the purge, equalizing and mainline valves would also blow through an open door, so they wait for the door too, and the bypass covers them.
-- **How does the package know that a valve has moved, the purge is done or the pig has gone?** The spec gives it only the door switch and two pressures, so the control system confirms each of these.
-- **Should an abort also vent the trap?** The spec asks only that it's isolated, so an abort opens nothing, and may leave the trap under pressure.
-- **Should an abort shut the open inlets first?** It gives one command a scan, in a fixed order: kicker, equalizer, mainline, purge. So if the door opens during a purge, the purge valve's command comes three scans after the abort's first. The alternative is to put off the inlets that were confirmed shut, though one of those may be what's leaking.
-- **Should the limits and the gauges have an upper bound?** The spec gives none, so the site answers for them. A venting limit above line pressure lets the door unlock on a full trap, and two gauges that both fail high pass for an equalized one.
-- **Should the package keep a trap to one run at a time?** A run doesn't know which trap it's on, so that's left to the control system. With two at once, one can open the kicker while the other has the door unlocked.
+- **How should the trap be purged again after the door is shut?** The owner wants a second purge, in a later ticket. Today there's one, before loading, so the air that came in at the door is still in the trap when it's equalized.
 
 ## Rules that always hold
 1. The door is never unlocked unless the trap is below the venting limit and the vent valve is open. An unlock that's under way is taken back on the first scan that shows otherwise.
@@ -29,12 +20,18 @@
 - A trap at exactly the venting limit isn't vented, one at exactly the purge limit hasn't refilled, and one that's exactly the tolerance from the line is equalized.
 - A run that finds its door open or unlocked leaves the lock alone until `vent` has ended. From then until the door is first confirmed locked, a trap at or above the venting limit aborts the run, whatever the switch reads.
 - The purge valve opens only while the trap is below the venting limit.
-- The kicker opens only once the mainline valve is confirmed open.
+- The purge believes a switch that reads shut, even if the last run was aborted for that switch, since runs share nothing.
+- The door is proven shut once its switch has read open since the unlock, and then reads shut. One such reading is enough, even from a switch that has read `faulty` or was bypassed before the purge.
+- The purge, equalizing and mainline valves wait for the door as the kicker does, and the bypass covers them too.
+- The kicker opens only once the mainline valve is confirmed open. The pressures are compared only when it's commanded, so it goes on opening if they drift apart.
+- The control system confirms each move, the end of the purge, and that the pig has been loaded, unloaded, launched or received.
 - An event that the run isn't waiting for is refused with `NotAwaited`, and isn't remembered. So a pig signaller's pulse has to be held until the run asks for it.
 - The bypass is refused with `NotAtDoor` unless the step is `purge` or `close_door` and the lock hasn't been commanded yet. A switch that fails after that aborts the run.
-- An abort commands all four inlets shut again, all before it waits for any, and leaves the vent as it is. While one isn't confirmed shut, the run doesn't end.
+- An abort commands all four inlets shut again, all before it waits for any. It gives one command a scan, in a fixed order, whichever are open: kicker, equalizer, mainline, purge. While one isn't confirmed shut, the run doesn't end.
+- An abort opens nothing and leaves the vent as it is, so it may leave the trap under pressure.
 - Once the `vent` step has ended, an abort locks any door that isn't locked or being locked, even one that the run found unlocked. It holds back only on a scan where the switch reads open, with no bypass in force and no unlock under way. That command comes before the inlets', and the run doesn't wait for it. An abort in `isolate` or `vent` leaves the lock alone.
 - A second abort keeps the first one's reason. An abort after the pig has passed, but before the trap is isolated, still ends the run as aborted.
 - A switch that reads open counts toward the door's proof from the scan after the unlock is commanded, even if the unlock isn't confirmed yet. The door can move before that confirmation arrives, and the reading shows just as well that the switch isn't stuck.
 - No reading aborts a run that's isolating its trap, so a door switch that fails after the pig has passed doesn't keep the run from completing.
 - A run moves only its trap's own valves. Sending the line's flow through the trap is left to the control system.
+- The limits and the gauges have no upper bound, and nothing keeps a trap to one run at a time. The site answers for both.

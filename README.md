@@ -91,8 +91,9 @@ These hold for any limits, any readings and any order of calls. A pressure is *p
 
 **When a command is issued,** going by that scan's reading and the moves that you've confirmed:
 - It's one that the table above gives for the current step, or an abort's lock of the door. `Step.allows` lists just those. Only an abort repeats a command that's under way or done.
-- The door is unlocked only when the trap reads a possible pressure below the venting limit, the vent is open and the trap is isolated. It's never unlocked once the trap has read above the purge limit since the purge valve was told to open.
+- The door is unlocked only when the trap reads a possible pressure below the venting limit, the vent is open and the trap is isolated.
 - The purge valve opens only on such a pressure, with the vent open and the door locked. The switch has to read shut, unless it's bypassed.
+- The door is never unlocked once the trap has read above the purge limit since the purge valve was told to open.
 - The kicker and the mainline valve open only when both pressures are possible and the trap is within the tolerance of the line. The kicker also waits for the mainline valve.
 - Those two and the equalizer open only when the door is proven shut, unless the bypass has been used since the unlock was commanded. The switch counts as having read open from that command on, even before it's confirmed.
 
@@ -135,4 +136,11 @@ The rules in those two lists are proved against watcher.stet, which keeps its ow
 - The ranges of a `Limits`, when one is built from values that aren't constants.
 - That a run has ended before `finish`, in a program that was built without its proofs. It panics if not.
 
-The package believes what it's told. It can't detect a gauge that's stuck at a plausible pressure, a false confirmation, or a switch that sticks at "shut" after reading open. It doesn't replace a trap's mechanical door interlock.
+## What it doesn't protect against
+
+- **A leak that stays within the purge limit isn't seen.** Readings can't tell product from purge gas, so the run waits for it to vent, and unlocks the door.
+- **The purge believes a switch that reads shut, though it isn't yet proved.** If the switch is stuck at "shut" with the door open, purge gas reaches the crew.
+- **An abort may throw the bolt of an open door whose switch is dead.** If the bolt keeps the door from shutting, it has to be drawn by hand before the next run can purge.
+- **The site answers for sensible limits, and for one run at a time on a trap.** A venting limit above line pressure lets the door unlock on a full trap, and a purge limit that high hides every refill. With two runs at once, one can open the kicker while the other has the door unlocked.
+
+The package believes what it's told. It can't detect a gauge that's stuck at a plausible pressure, two that both fail high, a false confirmation, or a switch that sticks at "shut" after reading open. It doesn't replace a trap's mechanical door interlock.
