@@ -77,8 +77,7 @@ pub fn Watcher.permits(self, command: Command, reading: Reading, limits: Limits)
   }
 }
 
-// Whether the run may wait for this now. It mustn't keep the crew at a door with pressure behind
-// it.
+// A run mustn't keep the crew at a door with pressure behind it.
 pub fn Watcher.permits_wait(self, condition: Condition, reading: Reading, limits: Limits) -> Bool {
   is_for_crew_at_door =
     condition is :door_shut | :door_opened | :confirmation(:pig_loaded | :pig_unloaded)
@@ -99,8 +98,7 @@ pub fn Watcher.is_door_a_danger(self, reading: Reading, limits: Limits) -> Bool 
   @lock.state is :open and reading.door is :shut and not @permits(:unlock_door, reading, limits)
 }
 
-// Whether the door is neither locked nor being locked, though nothing shows that it's standing
-// open.
+// Whether the door is neither locked nor being locked, though nothing shows it standing open.
 pub fn Watcher.is_door_left_free(self, reading: Reading) -> Bool {
   is_secured = @lock.state is :shut or @lock.awaited == :lock_door
   not is_secured and (@is_checked_by_hand or reading.door is not :open)
