@@ -1,9 +1,10 @@
 # Notes
 
 ## Open questions about the spec
-- **How should the trap be purged again after the door is shut?** The owner wants a second purge, in a later ticket. Today there's one, before loading, so the air that came in at the door is still in the trap when it's equalized.
+None.
 
 ## Rules that always hold
+Each holds for every job.
 1. The door is never unlocked unless the trap is below the venting limit and the vent valve is open. An unlock that's under way is taken back on the first scan that shows otherwise.
 2. The kicker never opens unless the trap is within the equalizing tolerance of the line, and the door is proven shut or the bypass was used.
 3. Nothing is let into a trap whose door is unlocked, and the line is never opened to the vent.
@@ -13,24 +14,30 @@
 7. The door is never unlocked once the trap has read above the purge limit since the purge valve was told to open.
 8. After the vent, an aborted run never ends without having commanded a free door locked, unless its switch reads open with no bypass.
 9. Every run begins at `isolate`, knowing no positions. There's no public way to get one that's already under way.
+10. The trap is never opened to the line, and no run completes, unless the air purge has been confirmed since the door was unlocked, with the door locked and the purge and vent valves open.
+11. A run's job never changes. A `door_only` run never opens the trap to the line, and a `hold_for_release` run doesn't before it's released.
 
 ## Other rules
 - A pressure of -1100 millibars or less is a gauge fault, since no vacuum is that deep. A fault in either gauge aborts the run.
 - If one reading shows several dangers, the abort names a gauge fault first, then pressure at the door or a refilled trap, and then a door that isn't shut.
 - A trap at exactly the venting limit isn't vented, one at exactly the purge limit hasn't refilled, and one that's exactly the tolerance from the line is equalized.
 - A run that finds its door open or unlocked leaves the lock alone until `vent` has ended. From then until the door is first confirmed locked, a trap at or above the venting limit aborts the run, whatever the switch reads.
-- The purge valve opens only while the trap is below the venting limit.
-- The purge believes a switch that reads shut, even if the last run was aborted for that switch, since runs share nothing.
+- In either purge, the valve opens only while the trap is below the venting limit. Until then the run waits for `vented`.
+- The purge limit applies again from when the door is confirmed locked in `close_door` until `purge_air` has ended, even on the scan that would have ended it. In `stand_by`, no trap pressure is too high.
+- `purge_air` doesn't wait for its gas to vent, so the vent may be shut on a trap that's at the purge limit.
+- Each purge has its own event, `purged` or `air_purged`, and refuses the other's.
+- `released` is accepted once, in a `hold_for_release` run's `stand_by`, from when the vent is confirmed shut. Only an abort takes it back.
+- The first purge believes a switch that reads shut, even if the last run was aborted for that switch, since runs share nothing.
 - The door is proven shut once its switch has read open since the unlock, and then reads shut. One such reading is enough, even from a switch that has read `faulty` or was bypassed before the purge.
 - The purge, equalizing and mainline valves wait for the door as the kicker does, and the bypass covers them too.
 - The kicker opens only once the mainline valve is confirmed open. The pressures are compared only when it's commanded, so it goes on opening if they drift apart.
-- The control system confirms each move, the end of the purge, and that the pig has been loaded, unloaded, launched or received.
+- The control system confirms each move, the end of each purge, a release, and that the pig has been loaded, unloaded, launched or received.
 - An event that the run isn't waiting for is refused with `NotAwaited`, and isn't remembered. So a pig signaller's pulse has to be held until the run asks for it.
-- The bypass is refused with `NotAtDoor` unless the step is `purge` or `close_door` and the lock hasn't been commanded yet. A switch that fails after that aborts the run.
+- The bypass is refused with `NotAtDoor` unless the step is `purge` or `close_door` and the lock hasn't been commanded yet. A switch that fails after that aborts the run. A bypass used in `close_door` lasts for the rest of the run, however long it stands by.
 - An abort commands all four inlets shut again, all before it waits for any. It gives one command a scan, in a fixed order, whichever are open: kicker, equalizer, mainline, purge. While one isn't confirmed shut, the run doesn't end.
 - An abort opens nothing and leaves the vent as it is, so it may leave the trap under pressure.
 - Once the `vent` step has ended, an abort locks any door that isn't locked or being locked, even one that the run found unlocked. It holds back only on a scan where the switch reads open, with no bypass in force and no unlock under way. That command comes before the inlets', and the run doesn't wait for it. An abort in `isolate` or `vent` leaves the lock alone.
-- A second abort keeps the first one's reason. An abort after the pig has passed, but before the trap is isolated, still ends the run as aborted.
+- A second abort keeps the first one's reason. An abort after the job's work is done, but before `shut_in` has ended, still ends the run as aborted.
 - A switch that reads open counts toward the door's proof from the scan after the unlock is commanded, even if the unlock isn't confirmed yet. The door can move before that confirmation arrives, and the reading shows just as well that the switch isn't stuck.
 - No reading aborts a run that's isolating its trap, so a door switch that fails after the pig has passed doesn't keep the run from completing.
 - A run moves only its trap's own valves. Sending the line's flow through the trap is left to the control system.
