@@ -30,7 +30,14 @@ pub type Action = move(Command) | wait(Condition) | step_done
 pub type Condition = vented | equalized | door_opened | door_shut | confirmation(Event)
 
 // Something that the package's sensors can't see, so the control system has to confirm it.
-pub type Event = moved(Command) | purged | pig_loaded | pig_unloaded | pig_launched | pig_received
+pub type Event =
+  | moved(Command)
+  | purged
+  | pig_loaded
+  | pig_unloaded
+  | pig_launched
+  | pig_received
+  | air_purged
 
 // The run wasn't waiting for this event.
 pub data NotAwaited { event: Event }
@@ -117,7 +124,8 @@ pub fn Run.advance(edit self, reading: Reading) -> Action {
 
   // A step's work is signed off before the step ends, and that doesn't carry over to the next.
   claim if result is :step_done {
-    not @is_signed_off and (old @is_signed_off or old @step is not :purge | :load | :unload | :kick)
+    not @is_signed_off
+      and (old @is_signed_off or old @step is not :purge | :load | :unload | :purge_air | :kick)
   }
 
   // Venting and equalizing end only on a reading that shows it.
@@ -177,7 +185,7 @@ pub fn Run.advance(edit self, reading: Reading) -> Action {
   // A run waits only for something that's really missing, and that it would accept.
   claim if result is :wait(condition) {
     match condition {
-      :vented => @step is :vent | :purge | :load | :unload
+      :vented => @step is :vent | :purge | :load | :unload | :purge_air
         and reading.trap is some(trap)
         and trap >= @limits.venting_limit
       :equalized => @step is :equalize | :kick
@@ -238,6 +246,9 @@ pub fn Run.advance(edit self, reading: Reading) -> Action {
       and (old @positions.purge is :opening | :open or old @is_signed_off))
     or (old @step is :load | :unload and old @positions.lock is :shut)
 
+  spec is_air_locked_in =
+    old @step is :purge_air or (old @step is :close_door and old @positions.lock is :shut)
+
   claim if is_working {
     if not is_possible(reading.trap) or not is_possible(reading.line) {
       @step is :shut_in(:aborted(:gauge_fault))
@@ -246,7 +257,7 @@ pub fn Run.advance(edit self, reading: Reading) -> Action {
         and reading.trap is some(trap)
         and trap >= @limits.venting_limit {
       @step is :shut_in(:aborted(:pressure_at_door))
-    } else if is_between_purge_and_unlock
+    } else if (is_between_purge_and_unlock or is_air_locked_in)
         and reading.trap is some(trap)
         and trap > @limits.purge_limit {
       @step is :shut_in(:aborted(:trap_refilled))
@@ -305,6 +316,7 @@ pub fn Run.awaits(self, event: Event) -> Bool {
   spec is_ready = match event {
     :moved(command) => @positions.is_under_way(command)
     :purged => @step is :purge and @positions.purge is :open and @positions.vent is :open
+    :air_purged => @step is :purge_air and @positions.purge is :open and @positions.vent is :open
     :pig_loaded => @step is :load and @positions.lock is :open
     :pig_unloaded => @step is :unload and @positions.lock is :open
     :pig_launched => @step is :kick and @positions.kicker is :open and @trap is :launcher
@@ -316,6 +328,7 @@ pub fn Run.awaits(self, event: Event) -> Bool {
   is_due = match event {
     :moved(command) => return @positions.is_under_way(command)
     :purged => @step is :purge and @positions.purge is :open
+    :air_purged => @step is :purge_air and @positions.purge is :open
     :pig_loaded => @step is :load and @positions.lock is :open
     :pig_unloaded => @step is :unload and @positions.lock is :open
     :pig_launched => @step is :kick and @positions.kicker is :open and @trap is :launcher
@@ -373,7 +386,7 @@ fn Run.hazard(self, reading: Reading) -> AbortReason? {
 
   is_door_free = @is_past_vent and not @positions.is_done(:lock_door)
   if is_door_free and not reading.is_vented(@limits) { return :pressure_at_door }
-  if @relies_on_purge() and reading.is_above_purge_limit(@limits) { return :trap_refilled }
+  if @must_hold_no_product() and reading.is_above_purge_limit(@limits) { return :trap_refilled }
   if @positions.was_issued(:lock_door) and not @takes_door_as_shut(reading) {
     return :door_not_shut
   }
@@ -381,11 +394,15 @@ fn Run.hazard(self, reading: Reading) -> AbortReason? {
   none
 }
 
-// From the purge valve's command until the unlock's, only purge gas should be in the trap.
-fn Run.relies_on_purge(self) -> Bool {
+// Product mustn't come back between the purge valve's command and the unlock's, since the crew is
+// about to open the trap. Nor may it meet the air that's locked in afterward, since that can
+// ignite.
+fn Run.must_hold_no_product(self) -> Bool {
   match @step {
     :purge => @positions.was_issued(:open(:purge)) or @is_signed_off
     :load | :unload => not @positions.was_issued(:unlock_door)
+    :close_door => @positions.is_done(:lock_door)
+    :purge_air => true
     else => false
   }
 }
@@ -404,16 +421,11 @@ fn Run.remaining_work(self, reading: Reading) -> Action? {
     :isolate | :shut_in(_) => @relock(reading) else @shut_inlets() else @wait_for_inlets()
     :vent => @move(:open(:vent)) else vented
     // An aborted run may have left the door open, and purge gas can suffocate the crew.
-    :purge => if @is_signed_off {
-      @move(:close(:purge))
-    } else {
-      @move(:lock_door, interlock: door_shut)
-        else @move(:open(:purge), interlock: vented)
-        else @sign_off(:purged)
-    }
+    :purge => @move(:lock_door, interlock: door_shut) else @purge_until(:purged, interlock: vented)
     :load => @move(:unlock_door, interlock: vented) else @sign_off(:pig_loaded)
     :unload => @move(:unlock_door, interlock: vented) else @sign_off(:pig_unloaded)
     :close_door => @move(:lock_door, interlock: door_proven)
+    :purge_air => @purge_until(:air_purged, interlock: vented)
     :equalize => @move(:close(:vent)) else @move(:open(:equalizer)) else equalized
     :kick => @move(:open(:mainline), interlock: equalized)
       else @move(:open(:kicker), interlock: equalized)
@@ -435,6 +447,12 @@ fn Run.move(self, command: Command, interlock: Action? = none) -> Action? {
 }
 
 fn Run.sign_off(self, event: Event) -> Action? { wait_for(:confirmation(event), @is_signed_off) }
+
+// Lets purge gas in once nothing holds it back, and shuts it off when the event is confirmed.
+fn Run.purge_until(self, event: Event, interlock: Action?) -> Action? {
+  if @is_signed_off { return @move(:close(:purge)) }
+  @move(:open(:purge), interlock) else @sign_off(event)
+}
 
 // Every inlet gets its command before any is waited for, so one that's stuck holds no other open.
 fn Run.shut_inlets(self) -> Action? {
@@ -494,6 +512,7 @@ spec fn Run.has_positions_for_step(self) -> Bool {
     :close_door => is_isolated
       and vent is :open
       and (lock is :open or (lock is :closing | :shut and is_door_proven))
+    :purge_air => is_off_line and vent is :open and lock is :shut and is_door_proven
     :equalize => is_sealed
     :kick => is_sealed and vent is :shut
     :shut_in(:completed) => is_sealed

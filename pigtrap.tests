@@ -18,6 +18,12 @@ fn Run.accepts(edit self, event: Event) -> Bool {
   true
 }
 
+// Expects the next scan to issue this command, and confirms it.
+fn Run.expect_move(edit self, reading: Reading, command: Command) {
+  expect @advance(reading) == :move(command)
+  expect @accepts(:moved(command))
+}
+
 // Carries out commands under one reading until the run waits or ends, and returns them.
 fn Run.work(edit self, reading: Reading) -> List<Command> {
   var commands = List<Command>()
@@ -205,11 +211,111 @@ fn at_open_door(trap: Trap = :launcher) -> Run {
   run
 }
 
+// Returns a run that has just begun `purge_air`.
+fn full_of_air(trap: Trap = :launcher) -> Run {
+  var run = at_open_door(trap)
+  run.expect_move(vented, :lock_door)
+  expect run.advance(vented) == :step_done and run.step == :purge_air
+  run
+}
+
+// Takes a run from a shut door to an open equalizer, under one reading.
+fn Run.lock_and_equalize(edit self, reading: Reading) {
+  expect @work(reading) == [:lock_door, :open(:purge)]
+  expect @accepts(:air_purged)
+  expect @work(reading) == [:close(:purge), :close(:vent), :open(:equalizer)]
+}
+
 // Returns a run whose equalizer has just opened.
 fn equalizing(trap: Trap = :launcher) -> Run {
   var run = at_open_door(trap)
-  expect run.work(vented) == [:lock_door, :close(:vent), :open(:equalizer)]
+  run.lock_and_equalize(vented)
   run
+}
+
+// Takes a run from the start of `purge_air` until its purge valve is confirmed shut again.
+fn Run.purge_air(edit self) {
+  @expect_move(vented, :open(:purge))
+  expect @advance(vented) == :wait(:confirmation(:air_purged))
+  expect @accepts(:air_purged)
+  @expect_move(vented, :close(:purge))
+  expect @step == :purge_air
+}
+
+test "the air is purged out once the door is locked, and only then is the vent shut" {
+  var run = full_of_air(each(Trap.all))
+  run.purge_air()
+  expect run.advance(vented) == :step_done and run.step == :equalize
+  expect run.work(vented) == [:close(:vent), :open(:equalizer)]
+  _ = run.stop()
+}
+
+test "the air purge can't be confirmed during the first purge" {
+  var run = purging(each(Trap.all))
+  expect run.confirm(:air_purged) fails NotAwaited { event: :air_purged }
+  expect run.advance(vented) == :wait(:confirmation(:purged))
+  _ = run.stop()
+}
+
+test "the air purge takes its own gas test, once, from when its valve is confirmed open" {
+  var run = full_of_air(each(Trap.all))
+  expect not run.accepts(:air_purged)
+  expect run.advance(vented) == :move(:open(:purge))
+  expect not run.accepts(:air_purged)
+  expect run.accepts(:moved(:open(:purge)))
+  expect not run.accepts(:purged)
+  expect run.advance(vented) == :wait(:confirmation(:air_purged))
+  expect run.accepts(:air_purged)
+  expect not run.accepts(:air_purged)
+  _ = run.stop()
+}
+
+test "the air purge waits until the trap is below the venting limit" {
+  var run = full_of_air()
+  expect run.advance(Reading { ..vented, trap: each(50, 2000) }) == :wait(:vented)
+  expect run.advance(Reading { ..vented, trap: 49 }) == :move(:open(:purge))
+  _ = run.stop()
+}
+
+test "the air purge aborts on a gauge fault, then on a refill, and then on a door that isn't shut" {
+  door = each(DoorSwitch.all)
+  (reading, reason) = each(
+    (Reading { door, trap: 2001, line: none }, AbortReason.gauge_fault),
+    (Reading { ..vented, door, trap: 2001 }, AbortReason.trap_refilled),
+    (Reading { ..vented, door: :open }, AbortReason.door_not_shut),
+  )
+
+  var run = full_of_air()
+  run.expect_move(reading, :close(:kicker))
+  expect run.work(reading) == isolation[1..] and run.positions.vent == :open
+  expect run.stop() == :aborted(reason)
+}
+
+test "a refill counts again from when the door is confirmed locked" {
+  (is_locked, reason) =
+    each((true, AbortReason.trap_refilled), (false, AbortReason.pressure_at_door))
+  var run = at_open_door()
+  expect run.advance(vented) == :move(:lock_door)
+  if is_locked { expect run.accepts(:moved(:lock_door)) }
+  expect run.advance(Reading { ..vented, trap: 2001 }) == :move(:close(:kicker))
+  expect run.accepts(:moved(:close(:kicker)))
+  expect run.stop() == :aborted(reason)
+}
+
+test "a refill counts on the scan that would have ended the air purge" {
+  var run = full_of_air()
+  run.purge_air()
+  run.expect_move(Reading { ..vented, trap: 2001 }, :close(:kicker))
+  expect run.stop() == :aborted(:trap_refilled)
+}
+
+test "the purge limit no longer applies once the air purge has ended" {
+  var run = full_of_air()
+  run.purge_air()
+  expect run.advance(full_of_purge_gas) == :step_done
+  run.expect_move(Reading { ..vented, trap: 2001 }, :close(:vent))
+  expect run.step == :equalize
+  _ = run.stop()
 }
 
 test "a run kicks until its pig has passed, and then completes with the trap isolated" {
@@ -271,7 +377,7 @@ test "a switch that reads open before the unlock is confirmed counts toward the 
     == :wait(:confirmation(:moved(:unlock_door)))
   expect run.accepts(:moved(:unlock_door))
   expect run.accepts(:pig_loaded)
-  expect run.work(vented) == [:lock_door, :close(:vent), :open(:equalizer)]
+  run.lock_and_equalize(vented)
   _ = run.stop()
 }
 
@@ -310,9 +416,11 @@ test "the pressures are compared again just before the kicker opens" {
   _ = run.stop()
 }
 
-test "each move of the equalizing and the kick is confirmed before the next is issued" {
+test "each move from the lock to the kick is confirmed before the next is issued" {
   moves: List<(Reading, Command)> = [
     (vented, :lock_door),
+    (vented, :open(:purge)),
+    (vented, :close(:purge)),
     (vented, :close(:vent)),
     (vented, :open(:equalizer)),
     (pressurized, :open(:mainline)),
@@ -327,6 +435,7 @@ test "each move of the equalizing and the kick is confirmed before the next is i
     expect action == :move(command)
     expect run.advance(reading) == :wait(:confirmation(:moved(command)))
     expect run.accepts(:moved(command))
+    if command is :open(:purge) { expect run.accepts(:air_purged) }
   }
 
   _ = run.stop()
@@ -403,7 +512,7 @@ test "the bypass lets the kicker open past a failed switch, but not before the t
   expect run.accepts(:pig_loaded)
   expect run.work(Reading { ..vented, door }) == []
   expect run.accepts_bypass()
-  expect run.work(Reading { ..vented, door }) == [:lock_door, :close(:vent), :open(:equalizer)]
+  run.lock_and_equalize(Reading { ..vented, door })
   expect run.work(Reading { ..pressurized, door })[..2] == [:open(:mainline), :open(:kicker)]
   expect run.accepts(:pig_launched)
   _ = run.work(Reading { ..pressurized, door })
@@ -426,10 +535,11 @@ test "a check by hand before the purge doesn't outlast the loading" {
 }
 
 test "the bypass is refused unless the door is about to be locked" {
-  var run = match each(0..4) {
+  var run = match each(0..5) {
     0 => Run.start(:launcher, limits)
     1 => purging()
     2 => unlocked()
+    3 => full_of_air()
     else => equalizing()
   }
 

@@ -93,7 +93,7 @@ spec fn has_begun_purge(run: Run) -> Bool {
 }
 
 spec fn is_done_with_door(run: Run) -> Bool {
-  run.step is :equalize | :kick | :shut_in(_) | :ended(_)
+  run.step is :purge_air | :equalize | :kick | :shut_in(_) | :ended(_)
 }
 
 spec fn is_seen(part: Part, position: Position, to_open: Command, to_shut: Command) -> Bool {
@@ -184,6 +184,7 @@ pub fn pass_a_pig(trap: Trap, site: HealthyTrap) -> (Run, Bool) {
   is_as_listed = isolates_and_vents(edit run, site)
     and purges(edit run, site)
     and opens_and_shuts_door(edit run, site)
+    and purges_air(edit run, site)
     and equalizes(edit run, site)
     and kicks(edit run, site)
 
@@ -221,8 +222,7 @@ fn purges(edit run: Run, site: HealthyTrap) -> Bool {
 
 fn opens_and_shuts_door(edit run: Run, site: HealthyTrap) -> Bool {
   proved require is_starting(run, Step.purge.next(run.trap), site) and run.positions.lock is :shut
-  claim result and is_starting(run, :equalize, site)
-  claim run.positions.is_isolated() and run.positions.vent is :open
+  claim result and is_starting(run, :purge_air, site) and run.positions.purge is :shut
 
   door_open = Reading { ..site.vented(), door: :open }
   handled: Event = if run.trap is :launcher { :pig_loaded } else { :pig_unloaded }
@@ -230,6 +230,17 @@ fn opens_and_shuts_door(edit run: Run, site: HealthyTrap) -> Bool {
     and asks_for(edit run, door_open, handled)
     and run.advance(door_open) is :step_done
     and moves(edit run, site.vented(), :lock_door)
+    and run.advance(site.vented()) is :step_done
+}
+
+fn purges_air(edit run: Run, site: HealthyTrap) -> Bool {
+  proved require is_starting(run, :purge_air, site) and run.positions.purge is :shut
+  claim result and is_starting(run, :equalize, site)
+  claim run.positions.is_isolated() and run.positions.vent is :open
+
+  moves(edit run, site.vented(), :open(:purge))
+    and asks_for(edit run, site.vented(), :air_purged)
+    and moves(edit run, site.vented(), :close(:purge))
     and run.advance(site.vented()) is :step_done
 }
 

@@ -27,6 +27,7 @@ pub type Step =
   | load
   | unload
   | close_door
+  | purge_air
   | equalize
   | kick
   | shut_in(Outcome)
@@ -42,7 +43,8 @@ pub fn Step.next(self, trap: Trap) -> Step {
     :load => self is :purge and trap is :launcher
     :unload => self is :purge and trap is :receiver
     :close_door => self is :load | :unload
-    :equalize => self is :close_door
+    :purge_air => self is :close_door
+    :equalize => self is :purge_air
     :kick => self is :equalize
     :shut_in(:completed) => self is :kick
     :ended(outcome) => self == :shut_in(outcome) or self == result
@@ -53,7 +55,8 @@ pub fn Step.next(self, trap: Trap) -> Step {
     :vent => :purge
     :purge => if trap is :launcher { :load } else { :unload }
     :load | :unload => :close_door
-    :close_door => :equalize
+    :close_door => :purge_air
+    :purge_air => :equalize
     :equalize => :kick
     :kick => :shut_in(:completed)
     :shut_in(outcome) | :ended(outcome) => :ended(outcome)
@@ -66,8 +69,8 @@ pub fn Step.allows(self, command: Command) -> Bool {
   claim result == match command {
     :open(:vent) => self is :vent
     :close(:vent) => self is :equalize
-    :open(:purge) => self is :purge
-    :close(:purge) => self is :isolate | :purge | :shut_in(_)
+    :open(:purge) => self is :purge | :purge_air
+    :close(:purge) => self is :isolate | :purge | :purge_air | :shut_in(_)
     :open(:equalizer) => self is :equalize
     :close(:equalizer) => self is :isolate | :kick | :shut_in(_)
     :open(:kicker | :mainline) => self is :kick
@@ -83,6 +86,7 @@ pub fn Step.allows(self, command: Command) -> Bool {
     :purge => command is :lock_door | :open(:purge) | :close(:purge)
     :load | :unload => command is :unlock_door
     :close_door => command is :lock_door
+    :purge_air => command is :open(:purge) | :close(:purge)
     :equalize => command is :close(:vent) | :open(:equalizer)
     :kick => command is :open(:mainline) | :open(:kicker) | :close(:equalizer)
     :ended(_) => false

@@ -16,6 +16,7 @@ test "a launcher is loaded and a receiver is unloaded, each after its purge" {
     :purge,
     pig_step,
     :close_door,
+    :purge_air,
     :equalize,
     :kick,
     :shut_in(:completed),

@@ -155,7 +155,7 @@ fn SlowStation.carry_out(edit self, command: Command) {
   @this_run.push(:moved(command))
   match command {
     :open(:vent) => @pressure = 0
-    :open(:purge) => @this_run.push(:purged)
+    :open(:purge) => @this_run.push(if @this_run.has(:pig_loaded) { :air_purged } else { :purged })
     :unlock_door => {
       @door_shuts_at = @scan + 3
       @this_run.push(:pig_loaded)
@@ -201,7 +201,7 @@ SlowStation is Station {
 }
 
 fn main() {
-  commands_in_a_run = 17
+  commands_in_a_run = 19
   for slow_command in 0..commands_in_a_run {
     var station = SlowStation { slow_command }
     with Station = edit station {

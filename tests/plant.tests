@@ -19,6 +19,7 @@ type Plant {
   moving: List<Command> = [],
   pressure: i32 = line_pressure,
   holds_product: Bool = true,
+  holds_air: Bool = false,
   is_locked: Bool = true,
   is_door_open: Bool = false,
   stuck_switch: DoorSwitch? = none,
@@ -52,14 +53,18 @@ fn Plant.carry_out(edit self, command: Command) {
 
 fn Plant.flow(edit self) {
   expect @is_isolated() or (@is_locked and not @is_door_open)
-  expect not (@is_open_to_line() and @open_valves.has(:vent))
+  expect not (@is_open_to_line() and (@open_valves.has(:vent) or @holds_air))
 
+  if @is_door_open { @holds_air = true }
   if @is_open_to_line() {
     @pressure = line_pressure - (line_pressure - @pressure) / 4
     @holds_product = true
   } else if @open_valves.has(:vent) {
     @pressure /= 4
-    if @open_valves.has(:purge) { @holds_product = false }
+    if @open_valves.has(:purge) {
+      @holds_product = false
+      @holds_air = false
+    }
   }
 }
 
