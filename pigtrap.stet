@@ -18,6 +18,7 @@ pub type Command = valves.Command
 pub type Position = valves.Position
 pub type Positions = valves.Positions
 pub type Trap = steps.Trap
+pub type Job = steps.Job
 pub type Step = steps.Step
 pub type AbortReason = steps.AbortReason
 pub type Outcome = steps.Outcome
@@ -57,6 +58,7 @@ NotAtDoor is Shown {
 pub unique type Run {
   pub readonly trap: Trap,
   pub readonly limits: Limits,
+  pub readonly job: Job,
   pub readonly step: Step = :isolate,
   pub readonly positions: Positions = Positions {},
   // Whether the `vent` step has ended. From then on, the run answers for the door.
@@ -97,16 +99,19 @@ pub unique type Run {
     if @is_signed_off { old @is_signed_off }
   }
   claim every pub method except [advance, abort] { @step == old @step }
-  // The site's limits stay as they were given.
-  claim every pub method { @limits == old @limits and @trap == old @trap }
+  // The site's limits and the job stay as they were given.
+  claim every pub method {
+    @limits == old @limits and @trap == old @trap and @job == old @job
+  }
 
-pub fn Run.start(trap: Trap, limits: Limits) -> Run {
-  claim result.trap == trap and result.limits == limits and result.step is :isolate
-  claim result.positions == Positions {}
+pub fn Run.start(trap: Trap, limits: Limits, job: Job = :pass_pig) -> Run {
+  claim result.trap == trap and result.limits == limits and result.job == job
+  claim result.step is :isolate
+    and result.positions == Positions {}
     and not result.is_bypassed
     and not result.has_seen_door_open
 
-  Run { trap, limits }
+  Run { trap, limits, job }
 }
 
 // Takes a fresh reading, and says what to do next. Call it on every scan, even while the run is
@@ -117,7 +122,7 @@ pub fn Run.advance(edit self, reading: Reading) -> Action {
   // Every command is allowed from the current step, and the only shortcut is an abort.
   claim if result is :move(command) { @step.allows(command) }
   claim if result is :step_done {
-    @step == (old @step).next(@trap)
+    @step == (old @step).next(@trap, @job)
   } else {
     @step == old @step or (is_working and @is_aborting())
   }
@@ -282,7 +287,7 @@ pub fn Run.advance(edit self, reading: Reading) -> Action {
     :wait(_) => {}
     :step_done => {
       if @step is :vent { @is_past_vent = true }
-      @step = @step.next(@trap)
+      @step = @step.next(@trap, @job)
       @is_signed_off = false
     }
   }
@@ -426,6 +431,7 @@ fn Run.remaining_work(self, reading: Reading) -> Action? {
     :unload => @move(:unlock_door, interlock: vented) else @sign_off(:pig_unloaded)
     :close_door => @move(:lock_door, interlock: door_proven)
     :purge_air => @purge_until(:air_purged, interlock: vented)
+    :stand_by => @move(:close(:vent))
     :equalize => @move(:close(:vent)) else @move(:open(:equalizer)) else equalized
     :kick => @move(:open(:mainline), interlock: equalized)
       else @move(:open(:kicker), interlock: equalized)
@@ -513,6 +519,7 @@ spec fn Run.has_positions_for_step(self) -> Bool {
       and vent is :open
       and (lock is :open or (lock is :closing | :shut and is_door_proven))
     :purge_air => is_off_line and vent is :open and lock is :shut and is_door_proven
+    :stand_by => is_sealed and is_off_line
     :equalize => is_sealed
     :kick => is_sealed and vent is :shut
     :shut_in(:completed) => is_sealed

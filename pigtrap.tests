@@ -86,30 +86,30 @@ test "a move can be confirmed only once, and only after its command" {
 }
 
 // Returns a run whose purge gas is flowing.
-fn purging(trap: Trap = :launcher) -> Run {
-  var run = Run.start(trap, limits)
+fn purging(trap: Trap = :launcher, job: Job = :pass_pig) -> Run {
+  var run = Run.start(trap, limits, job)
   _ = run.work(vented)
   run
 }
 
 // Returns a run that has reached `load` or `unload`, and hasn't commanded the unlock.
-fn purged(trap: Trap = :launcher) -> Run {
-  var run = purging(trap)
+fn purged(trap: Trap = :launcher, job: Job = :pass_pig) -> Run {
+  var run = purging(trap, job)
   expect run.accepts(:purged)
   expect run.work(full_of_purge_gas) == [:close(:purge)]
   run
 }
 
 // Returns a run whose unlock has been commanded, and isn't confirmed yet.
-fn unlocking(trap: Trap = :launcher) -> Run {
-  var run = purged(trap)
+fn unlocking(trap: Trap = :launcher, job: Job = :pass_pig) -> Run {
+  var run = purged(trap, job)
   expect run.advance(vented) == :move(:unlock_door)
   run
 }
 
 // Returns a run whose door has just been unlocked.
-fn unlocked(trap: Trap = :launcher) -> Run {
-  var run = unlocking(trap)
+fn unlocked(trap: Trap = :launcher, job: Job = :pass_pig) -> Run {
+  var run = unlocking(trap, job)
   expect run.accepts(:moved(:unlock_door))
   run
 }
@@ -204,16 +204,16 @@ test "a launcher waits for a pig to be loaded, and a receiver for one to be unlo
 }
 
 // Returns a run whose pig has been loaded or unloaded, through a door that's still open.
-fn at_open_door(trap: Trap = :launcher) -> Run {
-  var run = unlocked(trap)
+fn at_open_door(trap: Trap = :launcher, job: Job = :pass_pig) -> Run {
+  var run = unlocked(trap, job)
   expect run.accepts(if trap is :launcher { :pig_loaded } else { :pig_unloaded })
   expect run.work(Reading { ..vented, door: :open }) == []
   run
 }
 
 // Returns a run that has just begun `purge_air`.
-fn full_of_air(trap: Trap = :launcher) -> Run {
-  var run = at_open_door(trap)
+fn full_of_air(trap: Trap = :launcher, job: Job = :pass_pig) -> Run {
+  var run = at_open_door(trap, job)
   run.expect_move(vented, :lock_door)
   expect run.advance(vented) == :step_done and run.step == :purge_air
   run
@@ -689,4 +689,94 @@ test "a run that has ended issues nothing more, and keeps its outcome" (reading:
   _ = run.work(Reading { ..vented, door: :open })
   expect run.advance(reading) == :step_done
   expect run.stop() == :aborted(:lock_fault)
+}
+
+// Takes a run to its end on a healthy trap. Returns each command and other event that it asked for,
+// with the step that asked.
+fn Run.see_through(edit self) -> List<(Step, Event)> {
+  var asked = List<(Step, Event)>()
+  while not @has_ended() {
+    reading = match @step {
+      :load | :unload if @positions.lock is :open => Reading { ..vented, door: :open }
+      :equalize if @positions.equalizer is :open => pressurized
+      :kick | :shut_in(_) => pressurized
+      else => vented
+    }
+
+    event: Event = match @advance(reading) {
+      :move(command) => :moved(command)
+      :wait(:confirmation(awaited)) => awaited
+      :wait(condition) => panic("a healthy trap was left waiting for {condition}")
+      :step_done => continue
+    }
+
+    expect @accepts(event)
+    asked.push((@step, event))
+  }
+
+  asked
+}
+
+test "a run that's given no job passes a pig, and never stands by" {
+  var run = Run.start(:launcher, limits)
+  expect run.job == :pass_pig
+  expect run.see_through()[11..] == [
+    (:close_door, :moved(:lock_door)),
+    (:purge_air, :moved(:open(:purge))),
+    (:purge_air, :air_purged),
+    (:purge_air, :moved(:close(:purge))),
+    (:equalize, :moved(:close(:vent))),
+    (:equalize, :moved(:open(:equalizer))),
+    (:kick, :moved(:open(:mainline))),
+    (:kick, :moved(:open(:kicker))),
+    (:kick, :moved(:close(:equalizer))),
+    (:kick, :pig_launched),
+    (:shut_in(:completed), :moved(:close(:kicker))),
+    (:shut_in(:completed), :moved(:close(:mainline))),
+  ]
+
+  expect run.stop() == :completed
+}
+
+test "a door-only run takes a caught pig out, and completes once its vent is shut" {
+  var run = Run.start(:receiver, limits, job: :door_only)
+  expect run.see_through() == [
+    (:isolate, :moved(:close(:kicker))),
+    (:isolate, :moved(:close(:equalizer))),
+    (:isolate, :moved(:close(:mainline))),
+    (:isolate, :moved(:close(:purge))),
+    (:vent, :moved(:open(:vent))),
+    (:purge, :moved(:lock_door)),
+    (:purge, :moved(:open(:purge))),
+    (:purge, :purged),
+    (:purge, :moved(:close(:purge))),
+    (:unload, :moved(:unlock_door)),
+    (:unload, :pig_unloaded),
+    (:close_door, :moved(:lock_door)),
+    (:purge_air, :moved(:open(:purge))),
+    (:purge_air, :air_purged),
+    (:purge_air, :moved(:close(:purge))),
+    (:stand_by, :moved(:close(:vent))),
+  ]
+
+  expect run.job == :door_only
+  expect run.stop() == :completed
+}
+
+// Returns a run in `stand_by` whose vent has been told to close, and isn't confirmed shut.
+fn closing_vent(trap: Trap, job: Job) -> Run {
+  var run = full_of_air(trap, job)
+  run.purge_air()
+  expect run.advance(vented) == :step_done and run.step == :stand_by
+  expect run.advance(vented) == :move(:close(:vent))
+  run
+}
+
+test "a door-only run waits for its vent to shut, at any trap pressure" {
+  reading = Reading { ..vented, trap: each(0, 2001, i32.max_value()) }
+  var run = closing_vent(each(Trap.all), :door_only)
+  expect run.advance(reading) == :wait(:confirmation(:moved(:close(:vent))))
+  expect run.accepts(:moved(:close(:vent)))
+  expect run.work(reading) == []
+  expect run.stop() == :completed
 }

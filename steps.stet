@@ -4,6 +4,9 @@ import ./valves { Command }
 
 pub type Trap = launcher | receiver
 
+// What a run does once its air is purged. `door_only` leaves the trap off the line.
+pub type Job = pass_pig | door_only
+
 // The sequencer raises the first three and the last by itself. The control system may give any.
 pub type AbortReason =
   | gauge_fault
@@ -28,14 +31,15 @@ pub type Step =
   | unload
   | close_door
   | purge_air
+  | stand_by
   | equalize
   | kick
   | shut_in(Outcome)
   | ended(Outcome)
 
 // Returns the step that follows this one, unless the run is aborted.
-pub fn Step.next(self, trap: Trap) -> Step {
-  // Each step has just one way in, so none can be skipped or repeated.
+pub fn Step.next(self, trap: Trap, job: Job = :pass_pig) -> Step {
+  // In any one job, each step has just one way in, so none can be skipped or repeated.
   claim match result {
     :isolate | :shut_in(:aborted(_)) => false
     :vent => self is :isolate
@@ -44,9 +48,10 @@ pub fn Step.next(self, trap: Trap) -> Step {
     :unload => self is :purge and trap is :receiver
     :close_door => self is :load | :unload
     :purge_air => self is :close_door
-    :equalize => self is :purge_air
+    :stand_by => self is :purge_air and job is :door_only
+    :equalize => self is :purge_air and job is :pass_pig
     :kick => self is :equalize
-    :shut_in(:completed) => self is :kick
+    :shut_in(:completed) => self is :kick | :stand_by
     :ended(outcome) => self == :shut_in(outcome) or self == result
   }
 
@@ -56,7 +61,8 @@ pub fn Step.next(self, trap: Trap) -> Step {
     :purge => if trap is :launcher { :load } else { :unload }
     :load | :unload => :close_door
     :close_door => :purge_air
-    :purge_air => :equalize
+    :purge_air => if job is :pass_pig { :equalize } else { :stand_by }
+    :stand_by => :shut_in(:completed)
     :equalize => :kick
     :kick => :shut_in(:completed)
     :shut_in(outcome) | :ended(outcome) => :ended(outcome)
@@ -68,7 +74,7 @@ pub fn Step.allows(self, command: Command) -> Bool {
   // The same list by command, so that it can't grow by a slip in one place.
   claim result == match command {
     :open(:vent) => self is :vent
-    :close(:vent) => self is :equalize
+    :close(:vent) => self is :stand_by | :equalize
     :open(:purge) => self is :purge | :purge_air
     :close(:purge) => self is :isolate | :purge | :purge_air | :shut_in(_)
     :open(:equalizer) => self is :equalize
@@ -87,6 +93,7 @@ pub fn Step.allows(self, command: Command) -> Bool {
     :load | :unload => command is :unlock_door
     :close_door => command is :lock_door
     :purge_air => command is :open(:purge) | :close(:purge)
+    :stand_by => command is :close(:vent)
     :equalize => command is :close(:vent) | :open(:equalizer)
     :kick => command is :open(:mainline) | :open(:kicker) | :close(:equalizer)
     :ended(_) => false

@@ -68,6 +68,8 @@ done
 
 is_refused 'run.is_bypassed = true
   stop(run)' '' 'private-field'
+is_refused 'run.job = :door_only
+  stop(run)' '' 'private-field'
 is_refused 'run.abort(:operator_stop)' '' 'not-finished'
 is_refused 'run.confirm(:purged)
   stop(run)' '' 'not-finished'
@@ -75,7 +77,7 @@ is_refused 'stop(run)
   stop(run)' '' 'use-after-move'
 
 # A site can't make up a run, or take one apart to be rid of it.
-is_refused 'stop(Run { trap: :launcher, limits: run.limits, step: :kick })
+is_refused 'stop(Run { trap: :launcher, limits: run.limits, job: :pass_pig, step: :kick })
   stop(run)' '' 'private-field'
 is_refused 'Run { step, .. } = take run
   Console.print("{step}")' '' 'not-yours'

@@ -28,7 +28,7 @@ ways_to_a_run() {
 
 cat > "$scratch/allowed" <<'END'
 pub unique type Run {
-pub fn Run.start(trap: Trap, limits: Limits) -> Run
+pub fn Run.start(trap: Trap, limits: Limits, job: Job = :pass_pig) -> Run
 pub fn Run.finish(take self) -> Outcome proved require @has_ended()
 END
 
@@ -53,8 +53,8 @@ is_caught() {
   ways_to_a_run | grep -q resume || { echo "This wasn't caught: $2"; exit 1; }
 }
 
-at_load='Run { trap, limits, step: :load, is_past_vent: true, positions: Positions { kicker: :shut,
-  equalizer: :shut, mainline: :shut, purge: :shut, vent: :open, lock: :shut } }'
+at_load='Run { trap, limits, job: :pass_pig, step: :load, is_past_vent: true, positions: Positions {
+  kicker: :shut, equalizer: :shut, mainline: :shut, purge: :shut, vent: :open, lock: :shut } }'
 
 is_caught pigtrap.stet "pub fn Run.resume(trap: Trap, limits: Limits) -> Run { $at_load }"
 is_caught pigtrap.stet "type Saved { pub run: Run }

@@ -2,7 +2,9 @@
 // harm. The simulation sees only the package's actions, and never what a run believes about the
 // valves.
 
-import pigtrap { Action, Command, DoorSwitch, Event, Limits, Outcome, Reading, Run, Trap, Valve }
+import pigtrap {
+  Action, Command, DoorSwitch, Event, Job, Limits, Outcome, Reading, Run, Trap, Valve,
+}
 
 const limits = Limits { venting_limit: 50, equalizing_tolerance: 500, purge_limit: 2000 }
 const line_pressure: i32 = 60_000
@@ -105,8 +107,8 @@ fn Plant.suffer(edit self, edit run: Run, mishap: Mishap) {
   }
 }
 
-fn Plant.operate(edit self, trap: Trap, mishaps: [(Scan, Mishap)]) -> Outcome {
-  var run = Run.start(trap, limits), scan = 0
+fn Plant.operate(edit self, trap: Trap, job: Job, mishaps: [(Scan, Mishap)]) -> Outcome {
+  var run = Run.start(trap, limits, job), scan = 0
   while not run.has_ended() {
     expect scan < 500
     for (at, mishap) in mishaps {
@@ -125,30 +127,35 @@ fn Plant.operate(edit self, trap: Trap, mishaps: [(Scan, Mishap)]) -> Outcome {
   }
 
   expect @is_isolated() and not @moving.any(command => command is :open(_) | :unlock_door)
-  run.finish()
+  outcome = run.finish()
+  if outcome is :completed { expect not @holds_air and not @open_valves.has(:vent) }
+  outcome
 }
 
-test "a healthy trap passes one pig on every run" {
+test "a healthy trap passes one pig on every run, unless the job is only the door" {
   var plant = Plant { valve_delay: each(0..=3) }
   trap = each(Trap.all)
-  for _ in 0..3 { expect plant.operate(trap, []) == :completed }
-  expect plant.pigs_passed == 3
+  job = each(Job.all)
+  for _ in 0..3 { expect plant.operate(trap, job, []) == :completed }
+  expect plant.pigs_passed == if job is :door_only { 0 } else { 3 }
 }
 
 test "a run that's stopped at any moment leaves a trap that the next run can use" {
   var plant = Plant { valve_delay: each(0..=3) }
-  outcome = plant.operate(:launcher, [(each(0..120), :stop_button)])
+  outcome = plant.operate(:launcher, :pass_pig, [(each(0..120), :stop_button)])
   expect outcome == :aborted(:operator_stop) or plant.pigs_passed == 1
-  expect plant.operate(:launcher, []) == :completed
+  expect plant.operate(:launcher, :pass_pig, []) == :completed
 }
 
 test "no mishaps harm the trap, and only a dead gauge stops the next run" (
   trap: Trap,
+  job: Job,
+  next_job: Job,
   valve_delay: Delay,
   mishaps: List<(Scan, Mishap)>,
 ) {
   var plant = Plant { valve_delay }
-  _ = plant.operate(trap, mishaps)
-  expect plant.operate(trap, [])
+  _ = plant.operate(trap, job, mishaps)
+  expect plant.operate(trap, next_job, [])
     == if plant.is_gauge_dead { :aborted(:gauge_fault) } else { :completed }
 }
