@@ -39,6 +39,7 @@ pub type Event =
   | pig_launched
   | pig_received
   | air_purged
+  | released
 
 // The run wasn't waiting for this event.
 pub data NotAwaited { event: Event }
@@ -131,6 +132,7 @@ pub fn Run.advance(edit self, reading: Reading) -> Action {
   claim if result is :step_done {
     not @is_signed_off
       and (old @is_signed_off or old @step is not :purge | :load | :unload | :purge_air | :kick)
+      and (old @is_signed_off or old @step is not :stand_by or @job is not :hold_for_release)
   }
 
   // Venting and equalizing end only on a reading that shows it.
@@ -317,7 +319,7 @@ pub fn Run.confirm(edit self, event: Event) fails NotAwaited {
 
 // Whether `confirm` would accept this event now.
 pub fn Run.awaits(self, event: Event) -> Bool {
-  // Work can be signed off once, from when the part that it needs is confirmed open.
+  // Work can be signed off once, from when the part that it needs is confirmed in position.
   spec is_ready = match event {
     :moved(command) => @positions.is_under_way(command)
     :purged => @step is :purge and @positions.purge is :open and @positions.vent is :open
@@ -326,6 +328,7 @@ pub fn Run.awaits(self, event: Event) -> Bool {
     :pig_unloaded => @step is :unload and @positions.lock is :open
     :pig_launched => @step is :kick and @positions.kicker is :open and @trap is :launcher
     :pig_received => @step is :kick and @positions.kicker is :open and @trap is :receiver
+    :released => @step is :stand_by and @positions.vent is :shut and @job is :hold_for_release
   }
 
   claim result == (is_ready and (event is :moved(_) or not @is_signed_off))
@@ -338,6 +341,7 @@ pub fn Run.awaits(self, event: Event) -> Bool {
     :pig_unloaded => @step is :unload and @positions.lock is :open
     :pig_launched => @step is :kick and @positions.kicker is :open and @trap is :launcher
     :pig_received => @step is :kick and @positions.kicker is :open and @trap is :receiver
+    :released => @step is :stand_by and @positions.vent is :shut and @job is :hold_for_release
   }
 
   is_due and not @is_signed_off
@@ -421,6 +425,7 @@ fn Run.remaining_work(self, reading: Reading) -> Action? {
   equalized = wait_for(:equalized, reading.is_equalized(@limits))
   door_shut = wait_for(:door_shut, @takes_door_as_shut(reading))
   door_proven = door_shut else wait_for(:door_opened, @is_bypassed or @has_seen_door_open)
+  released = if @job is :hold_for_release { @sign_off(:released) } else { none }
 
   match @step {
     :isolate | :shut_in(_) => @relock(reading) else @shut_inlets() else @wait_for_inlets()
@@ -431,7 +436,7 @@ fn Run.remaining_work(self, reading: Reading) -> Action? {
     :unload => @move(:unlock_door, interlock: vented) else @sign_off(:pig_unloaded)
     :close_door => @move(:lock_door, interlock: door_proven)
     :purge_air => @purge_until(:air_purged, interlock: vented)
-    :stand_by => @move(:close(:vent))
+    :stand_by => @move(:close(:vent)) else released
     :equalize => @move(:close(:vent)) else @move(:open(:equalizer)) else equalized
     :kick => @move(:open(:mainline), interlock: equalized)
       else @move(:open(:kicker), interlock: equalized)

@@ -535,11 +535,12 @@ test "a check by hand before the purge doesn't outlast the loading" {
 }
 
 test "the bypass is refused unless the door is about to be locked" {
-  var run = match each(0..5) {
+  var run = match each(0..6) {
     0 => Run.start(:launcher, limits)
     1 => purging()
     2 => unlocked()
     3 => full_of_air()
+    4 => held()
     else => equalizing()
   }
 
@@ -588,9 +589,9 @@ test "an abort doesn't lock a door that reads open" {
 }
 
 // Returns a launcher at `close_door`, whose switch has read the same all along.
-fn loaded_with_switch_stuck(door: DoorSwitch) -> Run {
+fn loaded_with_switch_stuck(door: DoorSwitch, job: Job = :pass_pig) -> Run {
   reading = Reading { ..vented, door }
-  var run = Run.start(:launcher, limits)
+  var run = Run.start(:launcher, limits, job)
   _ = run.work(reading)
   expect run.accepts_bypass()
   for event in [Event.purged, :pig_loaded] {
@@ -692,10 +693,11 @@ test "a run that has ended issues nothing more, and keeps its outcome" (reading:
 }
 
 // Takes a run to its end on a healthy trap. Returns each command and other event that it asked for,
-// with the step that asked.
+// with the step that asked. It also tries to release the run wherever that should be refused.
 fn Run.see_through(edit self) -> List<(Step, Event)> {
   var asked = List<(Step, Event)>()
   while not @has_ended() {
+    if @job is not :hold_for_release { expect not @accepts(:released) }
     reading = match @step {
       :load | :unload if @positions.lock is :open => Reading { ..vented, door: :open }
       :equalize if @positions.equalizer is :open => pressurized
@@ -710,6 +712,7 @@ fn Run.see_through(edit self) -> List<(Step, Event)> {
       :step_done => continue
     }
 
+    if event is not :released { expect not @accepts(:released) }
     expect @accepts(event)
     asked.push((@step, event))
   }
@@ -778,5 +781,94 @@ test "a door-only run waits for its vent to shut, at any trap pressure" {
   expect run.advance(reading) == :wait(:confirmation(:moved(:close(:vent))))
   expect run.accepts(:moved(:close(:vent)))
   expect run.work(reading) == []
+  expect run.stop() == :completed
+}
+
+// Returns a run that's waiting for its release.
+fn held(trap: Trap = :launcher) -> Run {
+  var run = closing_vent(trap, :hold_for_release)
+  expect run.accepts(:moved(:close(:vent)))
+  expect run.advance(vented) == :wait(:confirmation(:released))
+  run
+}
+
+test "a release is refused until the vent is confirmed shut, and isn't remembered" {
+  var run = full_of_air(:launcher, :hold_for_release)
+  expect not run.accepts(:released)
+  run.purge_air()
+  expect not run.accepts(:released)
+  expect run.advance(vented) == :step_done
+  expect not run.accepts(:released)
+  expect run.advance(vented) == :move(:close(:vent))
+  expect run.confirm(:released) fails NotAwaited { event: :released }
+  expect run.accepts(:moved(:close(:vent)))
+  expect run.advance(vented) == :wait(:confirmation(:released))
+  _ = run.stop()
+}
+
+test "a held run waits at any trap pressure, and passes its pig once it's released" {
+  (trap, passed) = each((Trap.launcher, Event.pig_launched), (Trap.receiver, Event.pig_received))
+  var run = held(trap)
+  for reading in [vented, pressurized] {
+    for _ in 0..500 {
+      expect run.advance(reading) == :wait(:confirmation(:released))
+    }
+  }
+
+  expect run.accepts(:released)
+  expect not run.accepts(:released)
+  expect run.advance(pressurized) == :step_done and run.step == :equalize
+  run.expect_move(pressurized, :open(:equalizer))
+  expect run.see_through() == [
+    (:kick, :moved(:open(:mainline))),
+    (:kick, :moved(:open(:kicker))),
+    (:kick, :moved(:close(:equalizer))),
+    (:kick, passed),
+    (:shut_in(:completed), :moved(:close(:kicker))),
+    (:shut_in(:completed), :moved(:close(:mainline))),
+  ]
+
+  expect run.stop() == :completed
+}
+
+test "a held run still watches its door and its gauges, even once it's released" {
+  (reading, reason) = each(
+    (Reading { ..vented, door: :open }, AbortReason.door_not_shut),
+    (Reading { ..pressurized, door: :faulty }, AbortReason.door_not_shut),
+    (Reading { ..vented, line: none }, AbortReason.gauge_fault),
+    (Reading { ..vented, door: :open, line: none }, AbortReason.gauge_fault),
+  )
+
+  var run = held()
+  if each(true, false) { expect run.accepts(:released) }
+  expect run.work(reading) == isolation
+  expect run.stop() == :aborted(reason)
+}
+
+test "a held run that's stopped can't be released, and leaves the vent and the lock alone" {
+  var run = held()
+  run.abort(:operator_stop)
+  expect not run.accepts(:released)
+  expect run.work(vented) == isolation
+  expect not run.accepts(:released)
+  expect run.has_ended() and run.positions.vent == :shut
+  expect run.stop() == :aborted(:operator_stop)
+}
+
+test "a bypass at the door lasts through the air purge and the hold, which both refuse another" {
+  dead_switch = Reading { ..vented, door: :faulty }
+  var run = loaded_with_switch_stuck(:faulty, :hold_for_release)
+  expect run.advance(dead_switch) == :wait(:door_shut) and run.positions.purge == :shut
+  expect run.accepts_bypass()
+  expect run.work(dead_switch) == [:lock_door, :open(:purge)]
+  expect run.step == :purge_air and not run.accepts_bypass()
+  expect run.accepts(:air_purged)
+  expect run.work(dead_switch) == [:close(:purge), :close(:vent)]
+  expect run.step == :stand_by and not run.accepts_bypass()
+  expect run.accepts(:released)
+  expect run.work(Reading { ..pressurized, door: :faulty })
+    == [:open(:equalizer), :open(:mainline), :open(:kicker), :close(:equalizer)]
+  expect run.accepts(:pig_launched)
+  expect run.work(Reading { ..pressurized, door: :faulty }) == [:close(:kicker), :close(:mainline)]
   expect run.stop() == :completed
 }

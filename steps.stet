@@ -4,8 +4,9 @@ import ./valves { Command }
 
 pub type Trap = launcher | receiver
 
-// What a run does once its air is purged. `door_only` leaves the trap off the line.
-pub type Job = pass_pig | door_only
+// Once its air is purged, a run passes a pig at once, passes one when it's released, or leaves the
+// trap off the line.
+pub type Job = pass_pig | hold_for_release | door_only
 
 // The sequencer raises the first three and the last by itself. The control system may give any.
 pub type AbortReason =
@@ -48,10 +49,11 @@ pub fn Step.next(self, trap: Trap, job: Job = :pass_pig) -> Step {
     :unload => self is :purge and trap is :receiver
     :close_door => self is :load | :unload
     :purge_air => self is :close_door
-    :stand_by => self is :purge_air and job is :door_only
-    :equalize => self is :purge_air and job is :pass_pig
+    :stand_by => self is :purge_air and job is :hold_for_release | :door_only
+    :equalize =>
+      (self is :purge_air and job is :pass_pig) or (self is :stand_by and job is not :door_only)
     :kick => self is :equalize
-    :shut_in(:completed) => self is :kick | :stand_by
+    :shut_in(:completed) => self is :kick or (self is :stand_by and job is :door_only)
     :ended(outcome) => self == :shut_in(outcome) or self == result
   }
 
@@ -62,7 +64,7 @@ pub fn Step.next(self, trap: Trap, job: Job = :pass_pig) -> Step {
     :load | :unload => :close_door
     :close_door => :purge_air
     :purge_air => if job is :pass_pig { :equalize } else { :stand_by }
-    :stand_by => :shut_in(:completed)
+    :stand_by => if job is :door_only { :shut_in(:completed) } else { :equalize }
     :equalize => :kick
     :kick => :shut_in(:completed)
     :shut_in(outcome) | :ended(outcome) => :ended(outcome)

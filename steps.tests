@@ -15,7 +15,11 @@ test "a launcher is loaded and a receiver is unloaded, each after its purge" {
 }
 
 test "the job decides the steps after the air purge" {
-  own_steps: List<(Job, List<Step>)> = [(:pass_pig, [:equalize, :kick]), (:door_only, [:stand_by])]
+  own_steps: List<(Job, List<Step>)> = [
+    (:pass_pig, [:equalize, :kick]),
+    (:hold_for_release, [:stand_by, :equalize, :kick]),
+    (:door_only, [:stand_by]),
+  ]
 
   (job, steps) = each(own_steps)
   expect steps_of(each(Trap.all), job)[6..] == steps + [:shut_in(:completed), :ended(:completed)]

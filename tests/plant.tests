@@ -27,6 +27,9 @@ type Plant {
   stuck_switch: DoorSwitch? = none,
   is_gauge_dead: Bool = false,
   pigs_passed: Int = 0,
+  // These two are about the latest run.
+  is_line_wanted: Bool = false,
+  scans: Int = 0,
 }
 
 fn Plant.reading(self) -> Reading {
@@ -41,6 +44,7 @@ fn Plant.is_isolated(self) -> Bool { not @is_open_to_line() and not @open_valves
 fn Plant.carry_out(edit self, command: Command) {
   match command {
     :open(valve) => {
+      expect @is_line_wanted or not line_valves.has(valve)
       if valve is :kicker | :mainline { expect (@pressure - line_pressure).abs() <= 500 }
       @open_valves.add(valve)
     }
@@ -85,7 +89,10 @@ fn Plant.respond(edit self, edit run: Run, action: Action) {
       @is_door_open = true
     }
     :wait(:confirmation(:moved(_)) | :vented | :equalized) | :step_done => {}
+    // The control room looks in only now and then.
+    :wait(:confirmation(:released)) if @scans % 8 != 0 => {}
     :wait(:confirmation(event)) => {
+      if event is :released { @is_line_wanted = true }
       if event is :pig_launched | :pig_received {
         expect @open_valves.has(:kicker) and @open_valves.has(:mainline)
         @pigs_passed += 1
@@ -108,22 +115,24 @@ fn Plant.suffer(edit self, edit run: Run, mishap: Mishap) {
 }
 
 fn Plant.operate(edit self, trap: Trap, job: Job, mishaps: [(Scan, Mishap)]) -> Outcome {
-  var run = Run.start(trap, limits, job), scan = 0
+  var run = Run.start(trap, limits, job)
+  @is_line_wanted = job is :pass_pig
+  @scans = 0
   while not run.has_ended() {
-    expect scan < 500
+    expect @scans < 500
     for (at, mishap) in mishaps {
-      if at == scan { @suffer(edit run, mishap) }
+      if at == @scans { @suffer(edit run, mishap) }
     }
 
     @respond(edit run, run.advance(@reading()))
-    if scan % (@valve_delay + 1) == 0 and not @moving.is_empty() {
+    if @scans % (@valve_delay + 1) == 0 and not @moving.is_empty() {
       command = @moving.remove(0)
       @carry_out(command)
       run.confirm(:moved(command)) catch _ {}  // An abort may have overtaken the command.
     }
 
     @flow()
-    scan += 1
+    @scans += 1
   }
 
   expect @is_isolated() and not @moving.any(command => command is :open(_) | :unlock_door)
@@ -138,12 +147,14 @@ test "a healthy trap passes one pig on every run, unless the job is only the doo
   job = each(Job.all)
   for _ in 0..3 { expect plant.operate(trap, job, []) == :completed }
   expect plant.pigs_passed == if job is :door_only { 0 } else { 3 }
+  expect plant.scans <= 120  // So a mishap can fall on any scan of a run.
 }
 
 test "a run that's stopped at any moment leaves a trap that the next run can use" {
   var plant = Plant { valve_delay: each(0..=3) }
-  outcome = plant.operate(:launcher, :pass_pig, [(each(0..120), :stop_button)])
-  expect outcome == :aborted(:operator_stop) or plant.pigs_passed == 1
+  stop_at: Scan = each(0..120)
+  outcome = plant.operate(:launcher, each(Job.all), [(stop_at, :stop_button)])
+  expect outcome == if stop_at < plant.scans { :aborted(:operator_stop) } else { :completed }
   expect plant.operate(:launcher, :pass_pig, []) == :completed
 }
 
