@@ -72,6 +72,9 @@ pub unique type Run {
   pub readonly is_signed_off: Bool = false,
 } must finish
   claim @has_positions_for_step()
+  // A run takes only the steps of its own job.
+  claim if @step is :stand_by { @job is not :pass_pig }
+  claim if @step is :equalize | :kick { @job is not :door_only }
   // Even an aborted run knows whether its vent had ended. Until it has, the lock is left alone.
   claim @step is :shut_in(:aborted(_)) | :ended(:aborted(_))
     or @is_past_vent == (@step is not :isolate | :vent)
@@ -527,8 +530,9 @@ spec fn Run.has_positions_for_step(self) -> Bool {
     :stand_by => is_sealed and is_off_line
     :equalize => is_sealed
     :kick => is_sealed and vent is :shut
-    :shut_in(:completed) => is_sealed
+    :shut_in(:completed) => is_sealed and vent is :shut
     :shut_in(:aborted(_)) => true
-    :ended(_) => is_isolated
+    :ended(:completed) => is_isolated and is_sealed and vent is :shut
+    :ended(:aborted(_)) => is_isolated
   }
 }

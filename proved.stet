@@ -1,20 +1,22 @@
 // Laws about many calls on one run. They're only here to be proved, and importers can't call them.
 
 import ./pigtrap {
-  AbortReason, Command, Event, Limits, Millibars, Position, Positions, Reading, Run, Step, Trap,
+  AbortReason, Command, Event, Job, Limits, Millibars, Position, Positions, Reading, Run, Step,
+  Trap,
 }
 import ./watcher { Part, Watcher }
 
 pub type Call = advance(Reading) | confirm(Event) | abort(AbortReason) | bypass
 
 // Makes any calls on a new run. Returns it, and whether a watcher ever saw it do harm.
-pub fn does_harm(trap: Trap, limits: Limits, calls: [Call]) -> (Run, Bool) {
+pub fn does_harm(trap: Trap, limits: Limits, job: Job, calls: [Call]) -> (Run, Bool) {
   claim not result.1
 
-  var run = Run.start(trap, limits), watcher = Watcher {}
+  var run = Run.start(trap, limits, job), watcher = Watcher {}
   for call in calls {
     // Each call starts from a safe trap that the run and the watcher agree on, and leaves one.
-    invariant run.limits == limits and agrees(watcher, run) and watcher.is_safe()
+    invariant run.limits == limits and run.job == job and agrees(watcher, run)
+    invariant watcher.is_safe() and watcher.is_safe_for(job)
 
     if not is_harmless(edit run, edit watcher, call) { return (run, true) }
   }
@@ -23,8 +25,8 @@ pub fn does_harm(trap: Trap, limits: Limits, calls: [Call]) -> (Run, Bool) {
 }
 
 fn is_harmless(edit run: Run, edit watcher: Watcher, call: Call) -> Bool {
-  proved require agrees(watcher, run) and watcher.is_safe()
-  claim result and agrees(watcher, run) and run.limits == old run.limits
+  proved require agrees(watcher, run) and watcher.is_safe() and watcher.is_safe_for(run.job)
+  claim result and agrees(watcher, run) and run.limits == old run.limits and run.job == old run.job
 
   match call {
     :advance(reading) => {
@@ -55,6 +57,7 @@ fn is_harmless(edit run: Run, edit watcher: Watcher, call: Call) -> Bool {
     :confirm(event) => {
       run.confirm(event) catch _ { return true }
       if event is :moved(command) and not watcher.see_confirmation(command) { return false }
+      watcher.see_event(event)
     }
     :abort(reason) => run.abort(reason)
     :bypass => {
@@ -63,7 +66,10 @@ fn is_harmless(edit run: Run, edit watcher: Watcher, call: Call) -> Bool {
     }
   }
 
-  watcher.is_safe() and (watcher.is_at_rest() or not run.has_ended())
+  if run.step is :ended(:completed) and not watcher.is_standing_by() { return false }
+  watcher.is_safe()
+    and watcher.is_safe_for(run.job)
+    and (watcher.is_at_rest() or not run.has_ended())
 }
 
 // Whatever a run believes of its trap, the watcher has seen too.
@@ -82,6 +88,8 @@ spec fn agrees(watcher: Watcher, run: Run) -> Bool {
     and watcher.has_vent_ended == run.is_past_vent
     and (not watcher.has_purge_begun or has_begun_purge(run))
     and (not watcher.has_refilled or is_done_with_door(run))
+    and (not watcher.may_hold_air or not has_purged_air(run))
+    and (watcher.is_released or not has_been_released(run))
 }
 
 spec fn has_begun_purge(run: Run) -> Bool {
@@ -93,7 +101,17 @@ spec fn has_begun_purge(run: Run) -> Bool {
 }
 
 spec fn is_done_with_door(run: Run) -> Bool {
-  run.step is :purge_air | :equalize | :kick | :shut_in(_) | :ended(_)
+  run.step is :purge_air | :stand_by | :equalize | :kick | :shut_in(_) | :ended(_)
+}
+
+spec fn has_purged_air(run: Run) -> Bool {
+  (run.step is :purge_air and run.is_signed_off)
+    or run.step is :stand_by | :equalize | :kick | :shut_in(:completed) | :ended(:completed)
+}
+
+spec fn has_been_released(run: Run) -> Bool {
+  run.job is :hold_for_release
+    and ((run.step is :stand_by and run.is_signed_off) or run.step is :equalize | :kick)
 }
 
 spec fn is_seen(part: Part, position: Position, to_open: Command, to_shut: Command) -> Bool {
@@ -108,10 +126,10 @@ spec fn is_seen(part: Part, position: Position, to_open: Command, to_shut: Comma
 
 // Makes any calls on a new run. Returns it, and whether it ever unlocked the door, opened the trap
 // to the line or completed with no purge since the vent was opened.
-pub fn skips_purge(trap: Trap, limits: Limits, calls: [Call]) -> (Run, Bool) {
+pub fn skips_purge(trap: Trap, limits: Limits, job: Job, calls: [Call]) -> (Run, Bool) {
   claim not result.1
 
-  var run = Run.start(trap, limits), is_purged = false
+  var run = Run.start(trap, limits, job), is_purged = false
   for call in calls {
     invariant is_purged or match run.step {
       :isolate | :vent | :shut_in(:aborted(_)) | :ended(:aborted(_)) => true
@@ -152,7 +170,7 @@ pub fn abort_and_obey(edit run: Run, reason: AbortReason, readings: [Reading; 6]
   spec aborted = run.step
   for done, reading in readings {
     invariant run.has_ended() or calls_to_end(run) <= 6 - done
-    invariant run.step == aborted or run.step == aborted.next(run.trap)
+    invariant run.step == aborted or run.step == aborted.next(run.trap, run.job)
 
     if run.advance(reading) is :move(command) | :wait(:confirmation(:moved(command))) {
       run.confirm(:moved(command)) catch _ {}

@@ -2,7 +2,7 @@
 // call harm. It's here for proved.stet. It shares no code with a run and reads none of its fields,
 // so a slip in how a run keeps track of its valves can't hide from it.
 
-import ./pigtrap { Command, Condition, Limits, Reading, Valve }
+import ./pigtrap { Command, Condition, Event, Job, Limits, Reading, Valve }
 
 // A part may be `ajar` from the moment that it's told to open, or to leave the open position.
 pub type State = as_found | shut | ajar | open
@@ -22,6 +22,9 @@ pub data Watcher {
   has_refilled: Bool = false,
   // From here on, the run answers for the door, however it found it.
   has_vent_ended: Bool = false,
+  // Air comes in whenever the door is unlocked, and a trap that's found may hold some already.
+  may_hold_air: Bool = true,
+  is_released: Bool = false,
 }
 
 pub fn Watcher.valve(self, valve: Valve) -> Part { @valves[Int(valve)] }
@@ -46,6 +49,7 @@ pub fn Watcher.see_command(edit self, command: Command) {
   if command is :unlock_door {
     @has_switch_read_open = false
     @is_checked_by_hand = false
+    @may_hold_air = true
   }
 }
 
@@ -55,6 +59,14 @@ pub fn Watcher.see_confirmation(edit self, command: Command) -> Bool {
   if part.awaited != command { return false }
   part = Part { state: if command is :open(_) | :unlock_door { :open } else { :shut } }
   true
+}
+
+// A gas test counts only with gas flowing through a locked trap, and a release only once that trap
+// is ready to go on line.
+pub fn Watcher.see_event(edit self, event: Event) {
+  is_gas_flowing = @valve(:purge).state is :open and @valve(:vent).state is :open
+  if event is :air_purged and is_gas_flowing and @lock.state is :shut { @may_hold_air = false }
+  if event is :released and @is_standing_by() { @is_released = true }
 }
 
 // Whether the sensors make it safe to send this command now.
@@ -110,17 +122,37 @@ fn Watcher.is_door_proven(self, reading: Reading) -> Bool {
 
 // Whether the parts are safe together, however far each has got with its last command.
 pub fn Watcher.is_safe(self) -> Bool {
-  is_on_line = @may_be_open(:kicker) or @may_be_open(:equalizer) or @may_be_open(:mainline)
+  is_on_line = @may_be_on_line()
   if is_on_line and @valve(:vent).state is not :shut { return false }
   if (is_on_line or @may_be_open(:purge)) and @lock.state is not :shut { return false }
   if @may_be_open(:vent) and not @is_off_line() { return false }
   @lock.state is :as_found | :shut or (@valve(:vent).state is :open and @is_isolated())
 }
 
+// Product mustn't meet air, or reach a trap that the control room thinks is off the line.
+pub fn Watcher.is_safe_for(self, job: Job) -> Bool {
+  is_line_wanted = match job {
+    :pass_pig => true
+    :hold_for_release => @is_released
+    :door_only => false
+  }
+
+  not @may_be_on_line() or (is_line_wanted and not @may_hold_air)
+}
+
+// Whether the trap is sealed with no air in it, as a completed run has to leave it.
+pub fn Watcher.is_standing_by(self) -> Bool {
+  @is_isolated() and @valve(:vent).state is :shut and @lock.state is :shut and not @may_hold_air
+}
+
 // Whether the trap can be left: it's isolated, and no unlock is still to happen.
 pub fn Watcher.is_at_rest(self) -> Bool { @is_isolated() and @lock.awaited != :unlock_door }
 
 fn Watcher.may_be_open(self, valve: Valve) -> Bool { @valve(valve).state is :ajar | :open }
+
+fn Watcher.may_be_on_line(self) -> Bool {
+  @may_be_open(:kicker) or @may_be_open(:equalizer) or @may_be_open(:mainline)
+}
 
 fn Watcher.is_off_line(self) -> Bool {
   @valve(:kicker).state is :shut

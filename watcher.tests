@@ -139,3 +139,43 @@ test "the kicker can't go on opening once the door stops reading shut" {
   watcher.see_command(:close(:kicker))
   expect watcher.lets_stand(ajar, limits)
 }
+
+test "the air is gone only after a gas test with the door locked and gas flowing" {
+  flowing: List<Command> = [:open(:vent), :lock_door, :open(:purge)]
+  var watcher = after(flowing)
+  watcher.see_event(:purged)
+  expect watcher.may_hold_air
+  watcher.see_event(:air_purged)
+  expect not watcher.may_hold_air
+  watcher.see_command(:unlock_door)
+  expect watcher.may_hold_air
+
+  watcher = after(flowing)
+  watcher.see_command(each(Command.close(:purge), Command.close(:vent), Command.unlock_door))
+  watcher.see_event(:air_purged)
+  expect watcher.may_hold_air
+}
+
+test "the line needs the air gone, and a job that wants it" {
+  job = each(Job.all)
+  var watcher = after([:lock_door, :close(:vent)])
+  watcher.may_hold_air = each(true, false)
+  is_released = each(true, false)
+  if is_released { watcher.see_event(:released) }
+  expect watcher.is_safe_for(job)
+
+  watcher.see_command(:open(each(:kicker, :equalizer, :mainline)))
+  is_wanted = job is :pass_pig or (job is :hold_for_release and is_released)
+  expect watcher.is_safe_for(job) == (is_wanted and not watcher.may_hold_air)
+}
+
+test "a trap stands by, and can be released, only once it's sealed with its air gone" {
+  var watcher = after([:lock_door, :close(:vent)])
+  expect not watcher.is_standing_by()
+  watcher.may_hold_air = false
+  expect watcher.is_standing_by()
+
+  watcher.see_command(each(Command.open(:vent), Command.open(:purge), Command.unlock_door))
+  watcher.see_event(:released)
+  expect not watcher.is_standing_by() and not watcher.is_released
+}

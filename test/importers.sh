@@ -83,7 +83,7 @@ is_refused 'Run { step, .. } = take run
   Console.print("{step}")' '' 'not-yours'
 
 # The proofs call the bypass, so they mustn't be a way around its ban.
-write '(other, _) = proved.does_harm(:launcher, run.limits, [:bypass])
+write '(other, _) = proved.does_harm(:launcher, run.limits, run.job, [:bypass])
   stop(other)
   stop(run)' ''
 { echo 'import acme/pigtrap/proved'; cat src/main.stet; } > main && mv main src/main.stet
