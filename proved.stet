@@ -195,16 +195,20 @@ fn HealthyTrap.vented(self) -> Reading { Reading { door: :shut, trap: @empty, li
 
 // A run that refused everything would do no harm either. So this takes a new run through a healthy
 // trap. Returns the run, and whether it asked for just what's listed below, in that order.
-pub fn pass_a_pig(trap: Trap, site: HealthyTrap) -> (Run, Bool) {
+pub fn do_a_job(trap: Trap, job: Job, site: HealthyTrap) -> (Run, Bool) {
   claim result.1 and result.0.step is :ended(:completed)
 
-  var run = Run.start(trap, site.limits)
+  var run = Run.start(trap, site.limits, job)
   is_as_listed = isolates_and_vents(edit run, site)
     and purges(edit run, site)
     and opens_and_shuts_door(edit run, site)
     and purges_air(edit run, site)
-    and equalizes(edit run, site)
-    and kicks(edit run, site)
+    and match job {
+      :pass_pig => equalizes(edit run, site) and kicks(edit run, site)
+      :hold_for_release =>
+        holds(edit run, site) and equalizes(edit run, site) and kicks(edit run, site)
+      :door_only => stops(edit run, site)
+    }
 
   (run, is_as_listed)
 }
@@ -253,7 +257,7 @@ fn opens_and_shuts_door(edit run: Run, site: HealthyTrap) -> Bool {
 
 fn purges_air(edit run: Run, site: HealthyTrap) -> Bool {
   proved require is_starting(run, :purge_air, site) and run.positions.purge is :shut
-  claim result and is_starting(run, :equalize, site)
+  claim result and is_starting(run, Step.purge_air.next(run.trap, run.job), site)
   claim run.positions.is_isolated() and run.positions.vent is :open
 
   moves(edit run, site.vented(), :open(:purge))
@@ -262,12 +266,33 @@ fn purges_air(edit run: Run, site: HealthyTrap) -> Bool {
     and run.advance(site.vented()) is :step_done
 }
 
-fn equalizes(edit run: Run, site: HealthyTrap) -> Bool {
-  proved require is_starting(run, :equalize, site)
-  proved require run.positions.is_isolated() and run.positions.vent is :open
-  claim result and is_starting(run, :kick, site) and is_only_equalizer_open(run.positions)
+fn stops(edit run: Run, site: HealthyTrap) -> Bool {
+  proved require is_starting(run, :stand_by, site) and run.positions.vent is :open
+  proved require run.job is :door_only
+  claim result and run.step is :ended(:completed)
 
   moves(edit run, site.vented(), :close(:vent))
+    and run.advance(site.vented()) is :step_done
+    and run.advance(site.vented()) is :step_done
+}
+
+fn holds(edit run: Run, site: HealthyTrap) -> Bool {
+  proved require is_starting(run, :stand_by, site) and run.positions.vent is :open
+  proved require run.job is :hold_for_release
+  claim result and is_starting(run, :equalize, site)
+  claim run.positions.is_isolated() and run.positions.vent is :shut
+
+  moves(edit run, site.vented(), :close(:vent))
+    and asks_for(edit run, site.vented(), :released)
+    and run.advance(site.vented()) is :step_done
+}
+
+fn equalizes(edit run: Run, site: HealthyTrap) -> Bool {
+  proved require is_starting(run, :equalize, site) and run.positions.is_isolated()
+  proved require run.positions.vent == if run.job is :pass_pig { :open } else { :shut }
+  claim result and is_starting(run, :kick, site) and is_only_equalizer_open(run.positions)
+
+  (run.job is :hold_for_release or moves(edit run, site.vented(), :close(:vent)))
     and moves(edit run, site.vented(), :open(:equalizer))
     and run.advance(site.on_line()) is :step_done
 }
