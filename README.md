@@ -1,6 +1,6 @@
 # pigtrap
 
-A package that steps a pipeline's launcher and receiver traps through vent, purge, load or unload, close door, equalize and kick. Your control software gives it the door switch and the trap and line pressures, and it says which valve to move. It does no input or output, and needs no grants.
+A package that steps a pipeline's launcher and receiver traps through vent, purge, load or unload, close door and air purge, and then passes a pig, stands by or stops. Your control software gives it the door switch and the trap and line pressures, and it says which valve to move. It does no input or output, and needs no grants.
 
 Add it to a program with `stet add DIR acme/pigtrap`, where DIR is this folder. To watch two runs on a pretend trap, use `stet run demo/main.stet`.
 
@@ -15,7 +15,8 @@ port Station {
   send(command: Command)
   // Whether the part's limit switch shows it at rest in that position now.
   is_in_position(command: Command) -> Bool
-  // From a gas test, a pig signaller or the crew, and about this run only.
+  // From a gas test, a pig signaller, the crew or the control room, and about this run only.
+  // Each purge needs its own gas test, and a release counts only once the run has asked for it.
   has_happened(event: Event) -> Bool
   is_stop_pressed() -> Bool
 }
@@ -50,9 +51,19 @@ fn launch() -> Outcome {
 - **Pressures are in millibars above the air outside,** so a vented trap reads about 0. Pass `none` for a gauge that has failed.
 - **The limits above are only examples,** and none has a default. The *purge limit* is the highest trap pressure that your purge can cause. Building a `Limits` panics unless its venting limit is above 0, its tolerance is 0 or more, and its purge limit is at least its venting limit.
 - **Call `advance` on every scan,** even while the run waits, since that's when it looks for danger.
-- **A command isn't sent again while the run waits for it.** Confirm it with `:moved(command)` when the part is in position. Never go by an earlier report, since a run shuts each inlet twice and locks the door twice.
-- **The package has no clock.** If a wait lasts too long, call `abort` with `:timed_out`, `:valve_fault`, `:lock_fault` or `:pig_stuck`.
+- **A command isn't sent again while the run waits for it.** Confirm it with `:moved(command)` when the part is in position. Never go by an earlier report, since a run shuts an inlet more than once, and both purges and locks the door twice.
+- **The package has no clock.** If a wait lasts too long, call `abort` with `:timed_out`, `:valve_fault`, `:lock_fault` or `:pig_stuck`. A wait for `:released` may rightly last any time.
 - **After an abort, keep advancing,** since that's what shuts the valves. A program that drops a run doesn't compile, and one that could `finish` it before it has ended can't be released.
+
+## Jobs and steps
+
+Name a run's *job* when you start it, as in `Run.start(:receiver, limits, job: :door_only)`, and read it from `run.job`. Each job suits both launchers and receivers, and all take the same steps up to `purge_air`.
+
+| Job | Use it to | Steps after `purge_air` |
+|-|-|-|
+| `:pass_pig`, if none is named | Launch or receive a pig straight away | `equalize`, `kick`, `shut_in` |
+| `:hold_for_release` | Load or unload now, and pass a pig when the control room is ready | `stand_by`, `equalize`, `kick`, `shut_in` |
+| `:door_only` | Take a caught pig out, or put one in, and leave the trap off the line | `stand_by`, `shut_in` |
 
 | Step | What it does, in order |
 |-|-|
@@ -61,22 +72,26 @@ fn launch() -> Outcome {
 | `purge` | Locks the door once it reads shut, opens the purge valve, waits for `:purged`, and closes the valve |
 | `load`, `unload` | Unlocks the door, and waits for `:pig_loaded` or `:pig_unloaded` |
 | `close_door` | Locks the door once it's *proven shut*: its switch has read open since the unlock, and now reads shut |
-| `equalize` | Closes the vent, opens the equalizer, and waits for the trap to come within the tolerance of the line |
+| `purge_air` | Opens the purge valve, waits for `:air_purged`, and closes the valve. The door stays locked and the vent open |
+| `stand_by` | Closes the vent. A `:hold_for_release` run then waits for `:released`, and refuses an earlier one. No trap pressure is too high here |
+| `equalize` | Closes the vent unless `stand_by` has, opens the equalizer, and waits for the trap to come within the tolerance of the line |
 | `kick` | Opens the mainline valve and the kicker, closes the equalizer, and waits for `:pig_launched` or `:pig_received` |
 | `shut_in` | Isolates the trap, whether the run completed or was aborted |
 
-From `vent` to `kick`, a run aborts by itself, with the first of these reasons that a reading shows:
+From `vent` until `shut_in` begins, a run aborts by itself, with the first of these reasons that a reading shows:
 
 | Reason | When |
 |-|-|
 | `:gauge_fault` | A pressure is missing or impossible |
 | `:pressure_at_door` | The trap is at or above the venting limit, whatever the switch reads, from the end of `vent` until the door is first confirmed locked, or from the command to unlock until it's confirmed locked again |
-| `:trap_refilled` | The trap is above the purge limit, from the command to open the purge valve until the command to unlock |
+| `:trap_refilled` | The trap is above the purge limit, from the first command to open the purge valve until the command to unlock, or from when the door is confirmed locked again until `purge_air` has ended |
 | `:door_not_shut` | A door that the run is locking or has locked stops reading shut, without the bypass |
+
+**A run that's aborted after its door was unlocked may leave air in the trap,** since an abort doesn't purge. Product and air can ignite, so don't put that trap on line by hand. Take it through a new run, whose purges clear the air.
 
 ## The bypass
 
-If a door switch has failed, the run waits with `:door_shut` or `:door_opened`. Once the crew has checked by hand that the door is shut, call `run.bypass_door_proof()`. The switch is then ignored until the door is next unlocked, so a dead switch takes one check before the purge and another after loading. The pressure rules still hold.
+If a door switch has failed, the run waits with `:door_shut` or `:door_opened`. Once the crew has checked by hand that the door is shut, call `run.bypass_door_proof()`. The switch is then ignored until the door is next unlocked, so a dead switch takes one check before the purge and another after loading. The second lasts through `purge_air` and `stand_by`, however long the run is held. The pressure rules still hold.
 
 To forbid the bypass, a site puts this in its package.stet. A program that calls it then doesn't build.
 
@@ -87,7 +102,7 @@ limits
 
 ## What's proved
 
-These hold for any limits, any readings and any order of calls. A pressure is *possible* if it's above -1100 millibars.
+These hold for any job, any limits, any readings and any order of calls. A pressure is *possible* if it's above -1100 millibars.
 
 **When a command is issued,** going by that scan's reading and the moves that you've confirmed:
 - It's one that the table above gives for the current step, or an abort's lock of the door. `Step.allows` lists just those. Only an abort repeats a command that's under way or done.
@@ -100,7 +115,9 @@ These hold for any limits, any readings and any order of calls. A pressure is *p
 **At every moment,** counting a part as maybe open from the run's command to open it until you confirm it shut:
 - While an inlet may be open, the door is locked. While the door may be unlocked, the vent is open and the trap is isolated.
 - The vent and a valve to the line are never both maybe open.
-- A run that has ended has its trap isolated, and has taken back any unlock that wasn't confirmed.
+- No valve to the line may be open, and no run has completed, unless `:air_purged` has been confirmed since the door was unlocked, with the door locked and the purge and vent valves open.
+- No valve to the line may be open in a `:door_only` run, or in a `:hold_for_release` run that hasn't been released.
+- A run that has ended has its trap isolated, and has taken back any unlock that wasn't confirmed. One that has completed also has its door locked and its vent shut.
 
 **After every scan,** until the run has ended:
 - Unless the trap reads a possible pressure below the venting limit, no unlock is still under way, and a door that the run unlocked has had its lock commanded if it reads shut.
@@ -111,21 +128,22 @@ These hold for any limits, any readings and any order of calls. A pressure is *p
 The rules in those two lists are proved against watcher.stet, which keeps its own record of the commands and confirmations. Unless they say so, they don't cover a part that the run found open and hasn't yet shut.
 
 **Over a run:**
-- `Run.start` gives a run at `isolate` that knows no positions.
-- The steps come in the table's order, and only an abort cuts them short. `vent` and `equalize` end only on a reading that shows it, and `purge`, `load`, `unload` and `kick` only once their event is confirmed.
-- That event is accepted once, in its own step, and just while the purge valve, the lock or the kicker is confirmed open. A move can be confirmed only once, and only while it's that part's latest command.
+- `Run.start` gives a run at `isolate` that knows no positions. It has the job that it was given, which never changes.
+- The steps come in the tables' order for that job, and only an abort cuts them short. `vent` and `equalize` end only on a reading that shows it, and `purge`, `load`, `unload`, `purge_air`, `kick` and a held run's `stand_by` only once their event is confirmed.
+- That event is accepted once, in its own step, and just while the purge valve, the lock or the kicker is confirmed open. A release is accepted just in a held run, once the vent is confirmed shut. A move can be confirmed only once, and only while it's that part's latest command.
 - After the vent is opened, the door isn't unlocked, the trap isn't opened to the line and the run doesn't complete until a purge has been confirmed with the purge and vent valves open.
 - A run aborts by itself in just the four cases above, on the scan that shows one, and with that reason.
 - Once `vent` has ended, an abort first locks a door that isn't locked or being locked. It holds back just on a scan where the switch reads open, with no bypass in force and no unlock under way. An abort before then leaves the lock alone.
 - An abort commands every inlet shut again, before it waits for anything. If the valves move, it ends the run whatever the sensors read, and the outcome names the first abort's reason.
 - The bypass is accepted just in `purge` and `close_door`, before the lock is commanded. No other method sets the switch aside, and no run begins with it set aside.
 - A run waits only for a pressure or a door reading that it lacks, or for an event that `confirm` would accept.
-- A healthy trap completes its run, with the table's commands in order. This proof is for a trap that does each thing by the next scan, and whose pressures are steady once it's vented or on line.
+- A healthy trap completes each job, with the table's commands in order. This proof is for a trap that does each thing by the next scan, and whose pressures are steady once it's vented or on line.
 - No call panics or runs forever, given that `finish` is called only on a run that has ended.
 
 ## What's only tested
 
-- That a trap with slow valves completes its run, that one with a dead switch does with the bypass, and that a new run can follow an abort at any moment. These run against a simulated trap with failing sensors. The proofs are each about one run.
+- That a trap with slow valves completes each job, that one with a dead switch does with the bypass, and that a new run can follow an abort at any moment. These run against a simulated trap with failing sensors. The proofs are each about one run.
+- That a run is given `:pass_pig` if no job is named.
 - That an abort ends the run without waiting for its lock.
 - That a program can't be built if it drops, reuses or makes up a run, or calls a bypass that it has banned, and that its proof fails if it could `finish` a run early.
 - That `Run.start` is the only public way to get a run, and that only a run's own methods can change it. test/interface.sh checks that against the package's public interface.
@@ -138,8 +156,9 @@ The rules in those two lists are proved against watcher.stet, which keeps its ow
 
 ## What it doesn't protect against
 
-- **A leak that stays within the purge limit isn't seen.** Readings can't tell product from purge gas, so the run waits for it to vent, and unlocks the door.
-- **The purge believes a switch that reads shut, though it isn't yet proved.** If the switch is stuck at "shut" with the door open, purge gas reaches the crew.
+- **A leak that stays within the purge limit isn't seen.** Readings can't tell product from purge gas, so the run waits for it to vent, and unlocks the door. During the air purge, such a leak meets the air.
+- **A leak into a trap that's standing by isn't seen.** A held trap may be at line pressure before it's released, and so may one that a `:door_only` run has left.
+- **The first purge believes a switch that reads shut, though it isn't yet proved.** If the switch is stuck at "shut" with the door open, purge gas reaches the crew.
 - **An abort may throw the bolt of an open door whose switch is dead.** If the bolt keeps the door from shutting, it has to be drawn by hand before the next run can purge.
 - **The site answers for sensible limits, and for one run at a time on a trap.** A venting limit above line pressure lets the door unlock on a full trap, and a purge limit that high hides every refill. With two runs at once, one can open the kicker while the other has the door unlocked.
 
