@@ -407,8 +407,7 @@ fn Run.hazard(self, reading: Reading) -> AbortReason? {
 }
 
 // Product mustn't come back between the purge valve's command and the unlock's, since the crew is
-// about to open the trap. Nor may it meet the air that's locked in afterward, since that can
-// ignite.
+// about to open the trap. Nor may it meet the air that's locked in afterward, and ignite.
 fn Run.must_hold_no_product(self) -> Bool {
   match @step {
     :purge => @positions.was_issued(:open(:purge)) or @is_signed_off

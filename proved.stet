@@ -14,8 +14,10 @@ pub fn does_harm(trap: Trap, limits: Limits, job: Job, calls: [Call]) -> (Run, B
 
   var run = Run.start(trap, limits, job), watcher = Watcher {}
   for call in calls {
-    // Each call starts from a safe trap that the run and the watcher agree on, and leaves one.
+    // Each call starts from a trap that the run and the watcher agree on, and leaves one.
     invariant run.limits == limits and run.job == job and agrees(watcher, run)
+
+    // That trap is safe, both in itself and for this job.
     invariant watcher.is_safe() and watcher.is_safe_for(job)
 
     if not is_harmless(edit run, edit watcher, call) { return (run, true) }
