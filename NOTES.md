@@ -1,11 +1,12 @@
 # Notes
 
 ## Open questions about the spec
-None.
+- **May the door go on unlocking, or the kicker go on opening, through a dropout that hides the sensor it depends on?** The dropout ticket makes no exception for them, but it doesn't lift rules 1 and 2, and a run that only waits would let the part finish its move unwatched. So the rules win, and two kinds of dropout still abort with `gauge_fault`, whatever the limit: no trap pressure while an unlock is under way, and a `faulty` switch, with no bypass, while the kicker is opening.
+- **Should a door that's already confirmed unlocked be locked again when the trap's pressure goes missing?** Rule 1 is taken to be about the act of unlocking, so that dropout is ridden out as the ticket says. The crew can then open the door with no reading of the trap, for up to the limit's scans.
 
 ## Rules that always hold
 Each holds for every job.
-1. The door is never unlocked unless the trap is below the venting limit and the vent valve is open. An unlock that's under way is taken back on the first scan that shows otherwise.
+1. The door is never unlocked unless the trap is below the venting limit and the vent valve is open. An unlock that's under way is taken back on the first scan that shows otherwise, or that has no trap pressure.
 2. The kicker never opens unless the trap is within the equalizing tolerance of the line, and the door is proven shut or the bypass was used.
 3. Nothing is let into a trap whose door is unlocked, and the line is never opened to the vent.
 4. Every command is one that the current step allows, and purge is never skipped after a vent.
@@ -16,10 +17,14 @@ Each holds for every job.
 9. Every run begins at `isolate`, knowing no positions. There's no public way to get one that's already under way.
 10. The trap is never opened to the line, and no run completes, unless the air purge has been confirmed since the door was unlocked, with the door locked and the purge and vent valves open.
 11. A run's job never changes. A `door_only` run never opens the trap to the line, and a `hold_for_release` run doesn't before it's released.
+12. A run never rides out more dropouts in a row than its dropout limit. A *dropout* is a scan that lacks a pressure, from `vent` until `shut_in` begins.
+13. With a dropout limit of 0, or none given, every answer is what it would be if there were no such limit: the first dropout aborts the run with `gauge_fault`.
 
 ## Other rules
-- A pressure of -1100 millibars or less is a gauge fault, since no vacuum is that deep. A fault in either gauge aborts the run.
-- If one reading shows several dangers, the abort names a gauge fault first, then pressure at the door or a refilled trap, and then a door that isn't shut.
+- A pressure of -1100 millibars or less is a gauge fault, since no vacuum is that deep. That aborts the run at once, on either gauge, even if the other pressure is missing.
+- If one reading shows several dangers, the abort names a gauge fault first, then pressure at the door or a refilled trap, and then a door that isn't shut. A dropout within the limit isn't a gauge fault, so the sensors that still work name the reason.
+- On a dropout that it rides out, a run gives no command, stays in its step and waits for `gauges`, even if the step needs neither pressure. Only a scan with both pressures starts the count again, and a confirmation or the bypass doesn't.
+- A `faulty` switch is ridden out only on a dropout. With both pressures there, it's a door that isn't shut.
 - A trap at exactly the venting limit isn't vented, one at exactly the purge limit hasn't refilled, and one that's exactly the tolerance from the line is equalized.
 - A run that finds its door open or unlocked leaves the lock alone until `vent` has ended. From then until the door is first confirmed locked, a trap at or above the venting limit aborts the run, whatever the switch reads.
 - In either purge, the valve opens only while the trap is below the venting limit. Until then the run waits for `vented`.
@@ -30,10 +35,10 @@ Each holds for every job.
 - The first purge believes a switch that reads shut, even if the last run was aborted for that switch, since runs share nothing.
 - The door is proven shut once its switch has read open since the unlock, and then reads shut. One such reading is enough, even from a switch that has read `faulty` or was bypassed before the purge.
 - The purge, equalizing and mainline valves wait for the door as the kicker does, and the bypass covers them too.
-- The kicker opens only once the mainline valve is confirmed open. The pressures are compared only when it's commanded, so it goes on opening if they drift apart.
+- The kicker opens only once the mainline valve is confirmed open. The pressures are compared only when it's commanded, so it goes on opening if they drift apart, or go missing within the dropout limit.
 - The control system confirms each move, the end of each purge, a release, and that the pig has been loaded, unloaded, launched or received.
 - An event that the run isn't waiting for is refused with `NotAwaited`, and isn't remembered. So a pig signaller's pulse has to be held until the run asks for it.
-- The bypass is refused with `NotAtDoor` unless the step is `purge` or `close_door` and the lock hasn't been commanded yet. A switch that fails after that aborts the run. A bypass used in `close_door` lasts for the rest of the run, however long it stands by.
+- The bypass is refused with `NotAtDoor` unless the step is `purge` or `close_door` and the lock hasn't been commanded yet. A switch that fails after that aborts the run, unless it's on a dropout that's ridden out. A bypass used in `close_door` lasts for the rest of the run, however long it stands by.
 - An abort commands all four inlets shut again, all before it waits for any. It gives one command a scan, in a fixed order, whichever are open: kicker, equalizer, mainline, purge. While one isn't confirmed shut, the run doesn't end.
 - An abort opens nothing and leaves the vent as it is, so it may leave the trap under pressure.
 - Once the `vent` step has ended, an abort locks any door that isn't locked or being locked, even one that the run found unlocked. It holds back only on a scan where the switch reads open, with no bypass in force and no unlock under way. That command comes before the inlets', and the run doesn't wait for it. An abort in `isolate` or `vent` leaves the lock alone.
