@@ -13,6 +13,8 @@ pub data Limits {
   equalizing_tolerance: Millibars where it >= 0,
   // The highest trap pressure that the site's purge can cause.
   purge_limit: Millibars,
+  // How many scans in a row may lack a pressure before a run gives up.
+  dropout_limit: Int where it >= 0 = 0,
 } where purge_limit >= venting_limit
 
 // No real pressure is this far below the air's. A gauge with a broken wire often reads lower, and

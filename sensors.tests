@@ -2,6 +2,10 @@ const limits = Limits { venting_limit: 50, equalizing_tolerance: 500, purge_limi
 
 fn gauges(trap: Millibars?, line: Millibars?) -> Reading { Reading { door: :shut, trap, line } }
 
+test "the dropout limit is 0 if none is given" {
+  expect limits == Limits { ..limits, dropout_limit: 0 }
+}
+
 test "a trap is vented only below the limit" {
   expect gauges(each(-3, 0, 49), 60_000).is_vented(limits)
   expect not gauges(each(50, 51, 60_000), 60_000).is_vented(limits)

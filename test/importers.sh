@@ -99,6 +99,8 @@ is_refused '_ = Limits { venting_limit: 50, equalizing_tolerance: 0, purge_limit
   stop(run)' '' 'literal-range.*Limits'
 is_refused '_ = Limits { venting_limit: 50, equalizing_tolerance: 0 }
   stop(run)' '' 'missing-field.*Limits'
+is_refused '_ = Limits { venting_limit: 1, equalizing_tolerance: 0, purge_limit: 1, dropout_limit: -1 }
+  stop(run)' '' 'literal-range.*dropout_limit'
 
 # Finishing a run too early builds, but its proof fails, so it can't be released.
 write 'run.abort(:operator_stop)
