@@ -27,8 +27,8 @@ pub type Outcome = steps.Outcome
 pub type Action = move(Command) | wait(Condition) | step_done
 
 // What a run is waiting for. `door_opened` means that the switch hasn't read open since the door
-// was unlocked, so it may be stuck.
-pub type Condition = vented | equalized | door_opened | door_shut | confirmation(Event)
+// was unlocked, so it may be stuck. `gauges` means that the run is riding out a dropout.
+pub type Condition = vented | equalized | door_opened | door_shut | confirmation(Event) | gauges
 
 // Something that the package's sensors can't see, so the control system has to confirm it.
 pub type Event =
@@ -70,6 +70,8 @@ pub unique type Run {
   pub readonly is_bypassed: Bool = false,
   // Whether the event that ends the current step has been confirmed.
   pub readonly is_signed_off: Bool = false,
+  // How many dropouts in a row the run has ridden out, up to the latest scan.
+  pub readonly dropouts: Int = 0,
 } must finish
   claim @has_positions_for_step()
   // A run takes only the steps of its own job.
@@ -206,6 +208,7 @@ pub fn Run.advance(edit self, reading: Reading) -> Action {
       :door_shut => @step is :purge | :close_door and not @is_bypassed and reading.door is not :shut
       :door_opened => @step is :close_door and not @is_bypassed and not @has_seen_door_open
       :confirmation(event) => @awaits(event)
+      :gauges => is_working and (reading.trap is none or reading.line is none)
     }
   }
 
@@ -283,6 +286,12 @@ pub fn Run.advance(edit self, reading: Reading) -> Action {
   if reading.door is :open and @positions.was_issued(:unlock_door) { @has_seen_door_open = true }
   if @hazard(reading) is some(reason) { @abort(reason) }
 
+  if @is_dropout(reading) {
+    @dropouts += 1
+    return :wait(:gauges)
+  }
+
+  @dropouts = 0
   action = @remaining_work(reading) else :step_done
   match action {
     :move(command) => {
@@ -391,19 +400,42 @@ pub fn Run.finish(take self) -> Outcome {
   outcome
 }
 
-// Returns why the run can't safely go on, if it can't. No reading holds up isolation.
+// No reading holds up isolation.
+fn Run.heeds_sensors(self) -> Bool { @step is not :isolate | :shut_in(_) | :ended(_) }
+
+fn Run.is_dropout(self, reading: Reading) -> Bool {
+  @heeds_sensors() and reading.lacks_a_pressure()
+}
+
+// Returns why the run can't safely go on, if it can't. On a dropout that can be ridden out, it goes
+// by the sensors that still work.
 fn Run.hazard(self, reading: Reading) -> AbortReason? {
-  if @step is :isolate | :shut_in(_) | :ended(_) { return none }
-  if reading.has_gauge_fault() { return :gauge_fault }
+  if not @heeds_sensors() { return none }
+  if reading.has_gauge_fault() and not @can_ride_out(reading) { return :gauge_fault }
 
   is_door_free = @is_past_vent and not @positions.is_done(:lock_door)
-  if is_door_free and not reading.is_vented(@limits) { return :pressure_at_door }
+  shows_pressure = reading.trap is not none and not reading.is_vented(@limits)
+  if is_door_free and shows_pressure { return :pressure_at_door }
   if @must_hold_no_product() and reading.is_above_purge_limit(@limits) { return :trap_refilled }
-  if @positions.was_issued(:lock_door) and not @takes_door_as_shut(reading) {
+
+  is_switch_lost = @is_dropout(reading) and reading.door is :faulty
+  if @positions.was_issued(:lock_door) and not @takes_door_as_shut(reading) and not is_switch_lost {
     return :door_not_shut
   }
 
   none
+}
+
+// Waiting doesn't stop a part that's already moving. So whatever the limit, the door can't go on
+// unlocking without the trap's pressure, nor the kicker opening without the door's proof.
+fn Run.can_ride_out(self, reading: Reading) -> Bool {
+  if reading.has_impossible_pressure() { return false }
+  if @positions.is_under_way(:unlock_door) and reading.trap is none { return false }
+  if @positions.is_under_way(:open(:kicker)) and reading.door is :faulty and not @is_bypassed {
+    return false
+  }
+
+  @dropouts < @limits.dropout_limit
 }
 
 // Product mustn't come back between the purge valve's command and the unlock's, since the crew is

@@ -872,3 +872,171 @@ test "a bypass at the door lasts through the air purge and the hold, which both 
   expect run.work(Reading { ..pressurized, door: :faulty }) == [:close(:kicker), :close(:mainline)]
   expect run.stop() == :completed
 }
+
+const lost = Reading { door: :faulty, trap: none, line: none }
+const no_line = Reading { ..vented, line: none }
+
+// Gives a dropout limit to a run from one of the helpers above, which has met no dropout yet.
+fn patient(take run: Run, dropout_limit: Int = 2) -> Run {
+  run.limits = Limits { ..limits, dropout_limit }
+  run
+}
+
+fn Run.expect_to_ride_out(edit self, reading: Reading) {
+  (step, positions) = (@step, @positions)
+  expect @advance(reading) == :wait(:gauges)
+  expect @step == step and @positions == positions
+}
+
+// Expects the next scan to abort the run with this command, and sees the run to its end.
+fn Run.expect_abort(take self, reading: Reading, command: Command, reason: AbortReason) {
+  @expect_move(reading, command)
+  expect @stop() == :aborted(reason)
+}
+
+test "with a dropout limit of 0, or none, one missing pressure aborts the run" {
+  run = if each(true, false) { held() } else { patient(held(), dropout_limit: 0) }
+  run.expect_abort(no_line, :close(:kicker), :gauge_fault)
+}
+
+test "a full scan starts the count again, and one dropout too many aborts whatever it shows" {
+  var run = patient(held())
+  for _ in 0..2 { run.expect_to_ride_out(lost) }
+  expect run.advance(vented) == :wait(:confirmation(:released))
+  for _ in 0..2 { run.expect_to_ride_out(lost) }
+  run.expect_abort(Reading { ..lost, door: each(DoorSwitch.all) }, :close(:kicker), :gauge_fault)
+}
+
+test "the scans that isolate the trap aren't counted as dropouts" {
+  var run = Run.start(:launcher, Limits { ..limits, dropout_limit: 2 })
+  for command in isolation { run.expect_move(lost, command) }
+  expect run.advance(lost) == :step_done and run.step == :vent
+  for _ in 0..2 { run.expect_to_ride_out(lost) }
+  run.expect_abort(lost, :close(:kicker), :gauge_fault)
+}
+
+test "a dropout doesn't end the vent, though the trap reads vented" {
+  var run = Run.start(:launcher, Limits { ..limits, dropout_limit: 2 })
+  expect run.work(pressurized) == isolation + [:open(:vent)]
+  run.expect_to_ride_out(no_line)
+  expect run.advance(vented) == :step_done and run.step == :purge
+  _ = run.stop()
+}
+
+test "a pig's signal is accepted during a dropout, and the run goes on to complete" {
+  var run = patient(equalizing())
+  expect run.work(pressurized) == [:open(:mainline), :open(:kicker), :close(:equalizer)]
+  run.expect_to_ride_out(lost)
+  expect run.accepts(:pig_launched)
+  run.expect_to_ride_out(lost)
+  expect run.advance(pressurized) == :step_done and run.step == :shut_in(:completed)
+  expect run.work(if each(true, false) { pressurized } else { lost })
+    == [:close(:kicker), :close(:mainline)]
+  expect run.stop() == :completed
+}
+
+test "a dropout holds back the purge valve until the next full scan" {
+  var run = patient(full_of_air())
+  run.expect_to_ride_out(each(no_line, Reading { ..vented, trap: none }, lost))
+  expect run.advance(vented) == :move(:open(:purge))
+  _ = run.stop()
+}
+
+test "a sensor that still works is believed, and only a dropout excuses a faulty switch" {
+  (reading, reason) = each(
+    (Reading { ..no_line, trap: 2001 }, AbortReason.trap_refilled),
+    (Reading { ..no_line, door: :open, trap: 2001 }, AbortReason.trap_refilled),
+    (Reading { ..lost, door: :open }, AbortReason.door_not_shut),
+    (Reading { ..no_line, trap: -1100 }, AbortReason.gauge_fault),
+    (Reading { ..lost, door: :open, line: -1100 }, AbortReason.gauge_fault),
+    (Reading { ..vented, door: :faulty }, AbortReason.door_not_shut),
+  )
+
+  patient(full_of_air()).expect_abort(reading, :close(:kicker), reason)
+}
+
+test "a switch that reads open on a dropout counts toward the door's proof" {
+  var run = patient(unlocked())
+  run.expect_to_ride_out(Reading { ..no_line, door: :open })
+  expect run.accepts(:pig_loaded)
+  expect run.advance(vented) == :step_done
+  expect run.advance(vented) == :move(:lock_door)
+  _ = run.stop()
+}
+
+test "pressure at an unlocked door aborts the run on a dropout" {
+  reading = Reading { door: :open, trap: 50, line: none }
+  patient(unlocked()).expect_abort(reading, :close(:kicker), :pressure_at_door)
+}
+
+test "a missing pressure isn't pressure at an unlocked door, which is locked at the limit" {
+  reading = Reading { ..lost, door: each(:shut, :faulty) }
+  var run = patient(unlocked())
+  for _ in 0..2 { run.expect_to_ride_out(reading) }
+  run.expect_abort(reading, :lock_door, :gauge_fault)
+}
+
+test "a run that's stopped during a dropout isolates its trap, and keeps the operator's reason" {
+  var run = patient(held())
+  run.expect_to_ride_out(lost)
+  run.abort(:operator_stop)
+  for command in isolation { run.expect_move(lost, command) }
+  expect run.advance(lost) == :step_done and run.has_ended()
+  expect run.stop() == :aborted(:operator_stop)
+}
+
+test "the bypass and a confirmation work during a dropout, and don't start the count again" {
+  var run = patient(at_open_door())
+  run.expect_to_ride_out(lost)
+  expect run.accepts_bypass()
+  run.expect_to_ride_out(lost)
+  if each(true, false) { return run.expect_abort(lost, :lock_door, :gauge_fault) }
+
+  expect run.advance(Reading { ..vented, door: :faulty }) == :move(:lock_door)
+  run.expect_to_ride_out(Reading { ..lost, door: :open })
+  expect run.accepts(:moved(:lock_door))
+  run.expect_to_ride_out(lost)
+  run.expect_abort(lost, :close(:kicker), :gauge_fault)
+}
+
+test "an unlock that's under way is taken back on a dropout, unless the trap still reads vented" {
+  door = each(DoorSwitch.all)
+  var run = patient(unlocking())
+  run.expect_to_ride_out(Reading { ..no_line, door })
+  (reading, reason) = each(
+    (Reading { ..lost, door }, AbortReason.gauge_fault),
+    (Reading { ..vented, door, trap: none }, AbortReason.gauge_fault),
+    (Reading { ..no_line, door, trap: 50 }, AbortReason.pressure_at_door),
+  )
+
+  run.expect_abort(reading, :lock_door, reason)
+}
+
+// Takes a run from an open equalizer until its kicker has been told to open.
+fn Run.start_kicker(edit self) {
+  expect @advance(pressurized) == :step_done
+  @expect_move(pressurized, :open(:mainline))
+  expect @advance(pressurized) == :move(:open(:kicker))
+}
+
+test "a kicker that's opening is shut on a dropout, unless the door still reads shut" {
+  var run = patient(equalizing())
+  run.start_kicker()
+  run.expect_to_ride_out(Reading { ..lost, door: :shut })
+  (reading, reason) = each(
+    (lost, AbortReason.gauge_fault),
+    (Reading { ..lost, door: :open }, AbortReason.door_not_shut),
+  )
+
+  run.expect_abort(reading, :close(:kicker), reason)
+}
+
+test "with the bypass, a kicker goes on opening through a lost scan" {
+  var run = patient(at_open_door())
+  expect run.accepts_bypass()
+  run.lock_and_equalize(vented)
+  run.start_kicker()
+  run.expect_to_ride_out(lost)
+  expect run.advance(pressurized) == :wait(:confirmation(:moved(:open(:kicker))))
+  _ = run.stop()
+}

@@ -21,10 +21,16 @@ pub data Limits {
 // would otherwise pass for a vented trap.
 const below_any_vacuum = -1100
 
-pub fn Reading.has_gauge_fault(self) -> Bool { not is_credible(@trap) or not is_credible(@line) }
+pub fn Reading.has_gauge_fault(self) -> Bool { @lacks_a_pressure() or @has_impossible_pressure() }
 
-fn is_credible(pressure: Millibars?) -> Bool {
-  pressure is some(millibars) and millibars > below_any_vacuum
+pub fn Reading.lacks_a_pressure(self) -> Bool { @trap is none or @line is none }
+
+pub fn Reading.has_impossible_pressure(self) -> Bool {
+  is_impossible(@trap) or is_impossible(@line)
+}
+
+fn is_impossible(pressure: Millibars?) -> Bool {
+  pressure is some(millibars) and millibars <= below_any_vacuum
 }
 
 pub fn Reading.is_vented(self, limits: Limits) -> Bool {

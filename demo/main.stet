@@ -48,7 +48,7 @@ fn launch(edit station: Station) -> Outcome {
         Console.print("{run.step}: the crew confirms {event}")
         run.confirm(event) catch _ { run.abort(:operator_stop) }
       }
-      :wait(:vented | :equalized | :door_opened) | :step_done => {}
+      :wait(:vented | :equalized | :door_opened | :gauges) | :step_done => {}
     }
   }
 

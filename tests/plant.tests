@@ -88,7 +88,7 @@ fn Plant.respond(edit self, edit run: Run, action: Action) {
       expect not @is_locked
       @is_door_open = true
     }
-    :wait(:confirmation(:moved(_)) | :vented | :equalized) | :step_done => {}
+    :wait(:confirmation(:moved(_)) | :vented | :equalized | :gauges) | :step_done => {}
     // The control room looks in only now and then.
     :wait(:confirmation(:released)) if @scans % 8 != 0 => {}
     :wait(:confirmation(event)) => {
