@@ -10,13 +10,22 @@ const limits = Limits { venting_limit: 50, equalizing_tolerance: 500, purge_limi
 const line_pressure: i32 = 60_000
 const line_valves: [Valve; 3] = [:kicker, :equalizer, :mainline]
 
-type Mishap = stop_button | switch_reads_open | switch_dies | gauge_dies | stray(Event)
+type Mishap =
+  | stop_button
+  | switch_reads_open
+  | switch_dies
+  | gauge_dies
+  | signal_drops(Dropouts)
+  | stray(Event)
+
 type Scan = Int where 0 <= it < 120
 type Delay = Int where 0 <= it <= 3
+type Dropouts = Int where 0 <= it <= 3
 
 // It begins on line, as another controller might have left it.
 type Plant {
   valve_delay: Delay,
+  dropout_limit: Dropouts = 0,
   open_valves: Set<Valve> = Set.of([Valve.kicker, Valve.mainline]),
   moving: List<Command> = [],
   pressure: i32 = line_pressure,
@@ -27,12 +36,20 @@ type Plant {
   stuck_switch: DoorSwitch? = none,
   is_gauge_dead: Bool = false,
   pigs_passed: Int = 0,
-  // These two are about the latest run.
+  // The rest are about the latest run.
   is_line_wanted: Bool = false,
   scans: Int = 0,
+  signal_returns_at: Int = 0,
+  // The lost scans that came while the trap wasn't being isolated, and whether one of them came as
+  // the door was unlocking or the kicker opening.
+  dropouts: Int = 0,
+  has_moved_unwatched: Bool = false,
 }
 
+fn Plant.is_signal_lost(self) -> Bool { @scans < @signal_returns_at }
+
 fn Plant.reading(self) -> Reading {
+  if @is_signal_lost() { return Reading { door: :faulty, trap: none, line: none } }
   door = @stuck_switch else if @is_door_open { DoorSwitch.open } else { DoorSwitch.shut }
   Reading { door, trap: if @is_gauge_dead { -25_000 } else { @pressure }, line: line_pressure }
 }
@@ -109,19 +126,28 @@ fn Plant.suffer(edit self, edit run: Run, mishap: Mishap) {
     :switch_reads_open => @stuck_switch = :open
     :switch_dies => @stuck_switch = :faulty
     :gauge_dies => @is_gauge_dead = true
+    :signal_drops(scans) => @signal_returns_at = @scans + scans
     // No sequencer could tell a false confirmation that it's waiting for from a true one.
     :stray(event) => if not run.awaits(event) { expect run.confirm(event) fails _ }
   }
 }
 
 fn Plant.operate(edit self, trap: Trap, job: Job, mishaps: [(Scan, Mishap)]) -> Outcome {
-  var run = Run.start(trap, limits, job)
+  var run = Run.start(trap, Limits { ..limits, dropout_limit: @dropout_limit }, job)
   @is_line_wanted = job is :pass_pig
   @scans = 0
+  @signal_returns_at = 0
+  @dropouts = 0
+  @has_moved_unwatched = false
   while not run.has_ended() {
     expect @scans < 500
     for (at, mishap) in mishaps {
       if at == @scans { @suffer(edit run, mishap) }
+    }
+
+    if @is_signal_lost() and run.step is not :isolate | :shut_in(_) {
+      @dropouts += 1
+      if @moving.has(:unlock_door) or @moving.has(:open(:kicker)) { @has_moved_unwatched = true }
     }
 
     @respond(edit run, run.advance(@reading()))
@@ -158,14 +184,22 @@ test "a run that's stopped at any moment leaves a trap that the next run can use
   expect plant.operate(:launcher, :pass_pig, []) == :completed
 }
 
+test "a loss of signal stops a run only if it's too long, or hides the unlock or the kicker" {
+  var plant = Plant { valve_delay: each(0..=3), dropout_limit: 2 }
+  outcome = plant.operate(:launcher, each(Job.all), [(each(0..120), :signal_drops(each(2, 3)))])
+  is_stopped = plant.dropouts > 2 or plant.has_moved_unwatched
+  expect outcome == if is_stopped { :aborted(:gauge_fault) } else { :completed }
+}
+
 test "no mishaps harm the trap, and only a dead gauge stops the next run" (
   trap: Trap,
   job: Job,
   next_job: Job,
   valve_delay: Delay,
+  dropout_limit: Dropouts,
   mishaps: List<(Scan, Mishap)>,
 ) {
-  var plant = Plant { valve_delay }
+  var plant = Plant { valve_delay, dropout_limit }
   _ = plant.operate(trap, job, mishaps)
   expect plant.operate(trap, next_job, [])
     == if plant.is_gauge_dead { :aborted(:gauge_fault) } else { :completed }
