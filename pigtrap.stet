@@ -105,6 +105,9 @@ pub unique type Run {
     if @is_signed_off { old @is_signed_off }
   }
   claim every pub method except [advance, abort] { @step == old @step }
+  // Only a scan counts a dropout, or starts the count again.
+  claim 0 <= @dropouts <= @limits.dropout_limit
+  claim every pub method except [advance] { @dropouts == old @dropouts }
   // The site's limits and the job stay as they were given.
   claim every pub method {
     @limits == old @limits and @trap == old @trap and @job == old @job
@@ -116,6 +119,7 @@ pub fn Run.start(trap: Trap, limits: Limits, job: Job = :pass_pig) -> Run {
     and result.positions == Positions {}
     and not result.is_bypassed
     and not result.has_seen_door_open
+    and result.dropouts == 0
 
   Run { trap, limits, job }
 }
@@ -124,6 +128,7 @@ pub fn Run.start(trap: Trap, limits: Limits, job: Job = :pass_pig) -> Run {
 // waiting, since this is also where a dangerous reading aborts the run.
 pub fn Run.advance(edit self, reading: Reading) -> Action {
   spec is_working = old @step is not :isolate | :shut_in(_) | :ended(_)
+  spec is_dropout = is_working and (reading.trap is none or reading.line is none)
 
   // Every command is allowed from the current step, and the only shortcut is an abort.
   claim if result is :move(command) { @step.allows(command) }
@@ -208,7 +213,7 @@ pub fn Run.advance(edit self, reading: Reading) -> Action {
       :door_shut => @step is :purge | :close_door and not @is_bypassed and reading.door is not :shut
       :door_opened => @step is :close_door and not @is_bypassed and not @has_seen_door_open
       :confirmation(event) => @awaits(event)
-      :gauges => is_working and (reading.trap is none or reading.line is none)
+      :gauges => is_dropout
     }
   }
 
@@ -262,8 +267,13 @@ pub fn Run.advance(edit self, reading: Reading) -> Action {
   spec is_air_locked_in =
     old @step is :purge_air or (old @step is :close_door and old @positions.lock is :shut)
 
+  spec hides_a_move = (old @positions.lock is :opening and reading.trap is none)
+    or (old @positions.kicker is :opening and reading.door is :faulty and not old @is_bypassed)
+
   claim if is_working {
-    if not is_possible(reading.trap) or not is_possible(reading.line) {
+    if (reading.trap is not none and not is_possible(reading.trap))
+        or (reading.line is not none and not is_possible(reading.line))
+        or (is_dropout and (old @dropouts == @limits.dropout_limit or hides_a_move)) {
       @step is :shut_in(:aborted(:gauge_fault))
     } else if old @step is not :vent
         and old @positions.lock is not :shut
@@ -275,12 +285,21 @@ pub fn Run.advance(edit self, reading: Reading) -> Action {
         and trap > @limits.purge_limit {
       @step is :shut_in(:aborted(:trap_refilled))
     } else if old @positions.lock is :closing | :shut
-        and reading.door is not :shut
+        and (reading.door is :open or (reading.door is :faulty and not is_dropout))
         and not old @is_bypassed {
       @step is :shut_in(:aborted(:door_not_shut))
     } else {
       not @is_aborting()
     }
+  }
+
+  // A dropout that doesn't abort the run leaves it where it was. Any other scan ends the count.
+  claim if is_dropout and not @is_aborting() {
+    counted = Run { ..old self, dropouts: old @dropouts + 1 }
+    result is :wait(:gauges)
+      and identical(self, Run { ..counted, has_seen_door_open: @has_seen_door_open })
+  } else {
+    @dropouts == 0
   }
 
   if reading.door is :open and @positions.was_issued(:unlock_door) { @has_seen_door_open = true }
@@ -559,8 +578,8 @@ spec fn Run.has_positions_for_step(self) -> Bool {
       and (lock is :open or (lock is :closing | :shut and is_door_proven))
     :purge_air => is_off_line and vent is :open and lock is :shut and is_door_proven
     :stand_by => is_sealed and is_off_line
-    :equalize => is_sealed
-    :kick => is_sealed and vent is :shut
+    :equalize => is_sealed and kicker is :shut
+    :kick => is_sealed and vent is :shut and kicker is not :unknown
     :shut_in(:completed) => is_sealed and vent is :shut
     :shut_in(:aborted(_)) => true
     :ended(:completed) => is_isolated and is_sealed and vent is :shut

@@ -34,7 +34,8 @@ fn is_harmless(edit run: Run, edit watcher: Watcher, call: Call) -> Bool {
     :advance(reading) => {
       had_ended = run.has_ended()
       watcher.see_reading(reading, run.limits)
-      match run.advance(reading) {
+      action = run.advance(reading)
+      match action {
         :move(command) => {
           if not watcher.permits(command, reading, run.limits) { return false }
           watcher.see_command(command)
@@ -45,9 +46,13 @@ fn is_harmless(edit run: Run, edit watcher: Watcher, call: Call) -> Bool {
         :step_done => {}
       }
 
-      // A danger at the door is answered on the scan that shows it.
+      // A danger at the door is answered on the scan that shows it. A door that's already unlocked
+      // stays so while the run waits for the trap's gauge, and `rides_out_too_many` bounds that.
       if not watcher.lets_stand(reading, run.limits) { return false }
-      if not had_ended and watcher.is_door_a_danger(reading, run.limits) { return false }
+      awaits_trap_gauge = action is :wait(:gauges) and reading.trap is none
+      if not had_ended and not awaits_trap_gauge and watcher.is_door_a_danger(reading, run.limits) {
+        return false
+      }
 
       // After the vent, no scan of an abort leaves the door free, so the last one doesn't.
       if run.step is :purge { watcher.has_vent_ended = true }
@@ -152,6 +157,40 @@ pub fn skips_purge(trap: Trap, limits: Limits, job: Job, calls: [Call]) -> (Run,
         run.confirm(event) catch _ { continue }
         if event is :purged and is_gas_flowing { is_purged = true }
       }
+      :abort(reason) => run.abort(reason)
+      :bypass => run.bypass_door_proof() catch _ {}
+    }
+  }
+
+  (run, false)
+}
+
+// Makes any calls on a new run. Returns it, and whether it ever waited for its gauges, or got
+// through a scan that lacked a pressure without aborting, more times in a row than the site allows.
+pub fn rides_out_too_many(trap: Trap, limits: Limits, job: Job, calls: [Call]) -> (Run, Bool) {
+  claim not result.1
+
+  var run = Run.start(trap, limits, job), ridden_out = 0
+  for call in calls {
+    // The run has forgotten none of them, unless it's past having any more.
+    invariant run.limits == limits
+      and (ridden_out == 0 or run.step is not :isolate)
+      and (ridden_out == run.dropouts or run.step is :shut_in(_) | :ended(_))
+
+    match call {
+      :advance(reading) => {
+        was_isolating = run.step is :isolate | :shut_in(_) | :ended(_)
+        action = run.advance(reading)
+        has_got_through = not was_isolating and run.step is not :shut_in(:aborted(_))
+        is_full = reading.trap is not none and reading.line is not none
+        if action is :wait(:gauges) or (has_got_through and not is_full) {
+          if ridden_out >= limits.dropout_limit { return (run, true) }
+          ridden_out += 1
+        } else if is_full {
+          ridden_out = 0
+        }
+      }
+      :confirm(event) => run.confirm(event) catch _ {}
       :abort(reason) => run.abort(reason)
       :bypass => run.bypass_door_proof() catch _ {}
     }

@@ -101,13 +101,20 @@ pub fn Watcher.permits_wait(self, condition: Condition, reading: Reading, limits
 // can stand only while the sensors allow. The kicker is held just to the door, since once it starts
 // to open, a difference in pressure is what drives the pig.
 pub fn Watcher.lets_stand(self, reading: Reading, limits: Limits) -> Bool {
-  if @lock.awaited == :unlock_door and not @permits(:unlock_door, reading, limits) { return false }
+  if @lock.awaited == :unlock_door and not @lets_unlock_stand(reading, limits) { return false }
   @valve(:kicker).awaited != :open(:kicker) or @is_door_proven(reading)
+}
+
+// A site that rides out dropouts can do without the line's pressure here, but never the trap's.
+// An unlock asks only that the line's be possible, so the trap's can stand in for it.
+fn Watcher.lets_unlock_stand(self, reading: Reading, limits: Limits) -> Bool {
+  line = if limits.dropout_limit > 0 { reading.line else reading.trap } else { reading.line }
+  @permits(:unlock_door, Reading { ..reading, line }, limits)
 }
 
 // Whether the crew could open a shut door on a trap that isn't known to be vented.
 pub fn Watcher.is_door_a_danger(self, reading: Reading, limits: Limits) -> Bool {
-  @lock.state is :open and reading.door is :shut and not @permits(:unlock_door, reading, limits)
+  @lock.state is :open and reading.door is :shut and not @lets_unlock_stand(reading, limits)
 }
 
 // Whether the door is neither locked nor being locked, though nothing shows it standing open.

@@ -106,6 +106,28 @@ test "an unlock can't stand, nor a shut door stay unlocked, unless the trap read
   expect watcher.lets_stand(unsafe, limits) and not watcher.is_door_a_danger(unsafe, limits)
 }
 
+test "a site that rides out dropouts may leave an unlock standing on the trap's pressure alone" {
+  patient = Limits { ..limits, dropout_limit: 1 }
+  no_line = Reading { ..vented, line: none }
+  unsafe = each(
+    Reading { ..no_line, trap: 50 },
+    Reading { ..no_line, trap: -1100 },
+    Reading { ..no_line, trap: none },
+    Reading { ..vented, trap: none },
+    Reading { ..vented, line: -1100 },
+  )
+
+  var watcher = after([:open(:vent), :lock_door])
+  expect not watcher.permits(:unlock_door, no_line, patient)
+  watcher.see_command(:unlock_door)
+  expect watcher.lets_stand(no_line, patient) and not watcher.lets_stand(no_line, limits)
+  expect not watcher.lets_stand(unsafe, patient)
+
+  expect watcher.see_confirmation(:unlock_door)
+  expect watcher.is_door_a_danger(no_line, limits) and watcher.is_door_a_danger(unsafe, patient)
+  expect not watcher.is_door_a_danger(no_line, patient)
+}
+
 test "the crew can't be kept at the door unless the trap reads vented" {
   condition: Condition =
     each(:door_shut, :door_opened, :confirmation(:pig_loaded), :confirmation(:pig_unloaded))
