@@ -48,8 +48,8 @@ fn launch() -> Outcome {
 }
 ```
 
-- **Pressures are in millibars above the air outside,** so a vented trap reads about 0. Pass `none` for a gauge that has failed.
-- **The limits above are only examples,** and none has a default. The *purge limit* is the highest trap pressure that your purge can cause. Building a `Limits` panics unless its venting limit is above 0, its tolerance is 0 or more, and its purge limit is at least its venting limit.
+- **Pressures are in millibars above the air outside,** so a vented trap reads about 0. Pass `none` for a gauge that has failed, or whose reading didn't arrive.
+- **The limits above are only examples,** and none of the three has a default. The *purge limit* is the highest trap pressure that your purge can cause. Building a `Limits` panics unless its venting limit is above 0, its tolerance and its [dropout limit](#dropouts) are 0 or more, and its purge limit is at least its venting limit.
 - **Call `advance` on every scan,** even while the run waits, since that's when it looks for danger.
 - **A command isn't sent again while the run waits for it.** Confirm it with `:moved(command)` when the part is in position. Never go by an earlier report, since a run shuts an inlet more than once, and both purges and locks the door twice.
 - **The package has no clock.** If a wait lasts too long, call `abort` with `:timed_out`, `:valve_fault`, `:lock_fault` or `:pig_stuck`. A wait for `:released` may rightly last any time.
@@ -82,12 +82,27 @@ From `vent` until `shut_in` begins, a run aborts by itself, with the first of th
 
 | Reason | When |
 |-|-|
-| `:gauge_fault` | A pressure is missing or impossible |
+| `:gauge_fault` | A pressure is impossible, or is missing on a [dropout](#dropouts) that the run can't ride out |
 | `:pressure_at_door` | The trap is at or above the venting limit, whatever the switch reads, from the end of `vent` until the door is first confirmed locked, or from the command to unlock until it's confirmed locked again |
 | `:trap_refilled` | The trap is above the purge limit, from the first command to open the purge valve until the command to unlock, or from when the door is confirmed locked again until `purge_air` has ended |
-| `:door_not_shut` | A door that the run is locking or has locked stops reading shut, without the bypass |
+| `:door_not_shut` | A door that the run is locking or has locked stops reading shut, without the bypass. On a dropout, only a switch that reads open counts |
 
 **A run that's aborted after its door was unlocked may leave air in the trap,** since an abort doesn't purge. Product and air can ignite, so don't put that trap on line by hand. Take it through a new run, whose purges clear the air.
+
+## Dropouts
+
+Telemetry drops a scan now and then. The *dropout limit* keeps that from aborting a healthy run, whose trap would then have to be vented, opened and purged again. A *dropout* is a scan that lacks one pressure or both, from `vent` until `shut_in` begins, and the limit is how many in a row a run rides out. Give it with the other limits, as in `Limits { ..limits, dropout_limit: 2 }`. It's 0 if you give none, and then the first dropout aborts the run.
+
+**The limit counts scans, and not time.** Each call of `advance` is one scan, so a limit of 2 rides out a fifth of a second at ten scans a second, and two minutes at one a minute. Choose it by how long your trap may go unwatched, at your slowest scan rate.
+
+- On a dropout within the limit, the run gives no command, stays in its step and waits with `:gauges`. The next scan with both pressures carries on from there, and starts the count again. `run.dropouts` is the count.
+- One dropout more than the limit aborts the run with `:gauge_fault`, whatever else the scan shows. So does an impossible pressure, at once.
+- A switch that reads `:faulty` on a dropout is ridden out too, but a sensor that still works is believed. A trap that reads too high, or a switch that reads open, aborts the run as the table above says, and an open reading counts toward the door's proof.
+- `confirm`, `abort` and the bypass work as at any other time. `isolate` and `shut_in` go on whatever the sensors read, and their scans aren't counted.
+
+**Two kinds of dropout abort with `:gauge_fault` whatever the limit,** since waiting wouldn't stop a part that's already moving:
+- The trap's pressure is missing between the command to unlock the door and its confirmation.
+- The switch reads `:faulty`, with no bypass, between the command to open the kicker and its confirmation.
 
 ## The bypass
 
@@ -120,10 +135,11 @@ These hold for any job, any limits, any readings and any order of calls. A press
 - A run that has ended has its trap isolated, and has taken back any unlock that wasn't confirmed. One that has completed also has its door locked and its vent shut.
 
 **After every scan,** until the run has ended:
-- Unless the trap reads a possible pressure below the venting limit, no unlock is still under way, and a door that the run unlocked has had its lock commanded if it reads shut.
-- Unless the trap reads such a pressure, the run isn't waiting for the crew to shut or open the door, or to load or unload a pig.
+- Unless the trap reads a possible pressure below the venting limit, no unlock is still under way, even on a dropout.
+- Unless the trap reads such a pressure, a door that the run unlocked has had its lock commanded if it reads shut. That leaves out a dropout that's ridden out with the trap's pressure missing.
+- Unless the trap reads such a pressure, `advance` doesn't ask for the crew to shut or open the door, or to load or unload a pig.
 - If the run was aborted after `vent` ended, its door is locked or has had its lock commanded, unless the switch reads open with no bypass. That includes a door that the run found unlocked, and the scan that ends the run.
-- The kicker isn't still opening unless the door is proven shut or bypassed. Its pressures are compared only when it's commanded.
+- The kicker isn't still opening unless the door is proven shut or bypassed, even on a dropout. Its pressures are compared only when it's commanded.
 
 The rules in those two lists are proved against watcher.stet, which keeps its own record of the commands and confirmations. Unless they say so, they don't cover a part that the run found open and hasn't yet shut.
 
@@ -132,7 +148,8 @@ The rules in those two lists are proved against watcher.stet, which keeps its ow
 - The steps come in the tables' order for that job, and only an abort cuts them short. `vent` and `equalize` end only on a reading that shows it, and `purge`, `load`, `unload`, `purge_air`, `kick` and a held run's `stand_by` only once their event is confirmed.
 - That event is accepted once, in its own step, and just while the purge valve, the lock or the kicker is confirmed open. A release is accepted just in a held run, once the vent is confirmed shut. A move can be confirmed only once, and only while it's that part's latest command.
 - After the vent is opened, the door isn't unlocked, the trap isn't opened to the line and the run doesn't complete until a purge has been confirmed with the purge and vent valves open.
-- A run aborts by itself in just the four cases above, on the scan that shows one, and with that reason.
+- A run aborts by itself in just the four cases above, on the scan that shows one, and with that reason. So with a dropout limit of 0, the first dropout aborts it with `:gauge_fault`.
+- A run never rides out more dropouts in a row than its limit. One that's ridden out waits with `:gauges`, and changes nothing but the count and whether the switch has read open. A scan with both pressures starts the count again, and no other method changes it.
 - Once `vent` has ended, an abort first locks a door that isn't locked or being locked. It holds back just on a scan where the switch reads open, with no bypass in force and no unlock under way. An abort before then leaves the lock alone.
 - An abort commands every inlet shut again, before it waits for anything. If the valves move, it ends the run whatever the sensors read, and the outcome names the first abort's reason.
 - The bypass is accepted just in `purge` and `close_door`, before the lock is commanded. No other method sets the switch aside, and no run begins with it set aside.
@@ -143,7 +160,8 @@ The rules in those two lists are proved against watcher.stet, which keeps its ow
 ## What's only tested
 
 - That a trap with slow valves completes each job, that one with a dead switch does with the bypass, and that a new run can follow an abort at any moment. These run against a simulated trap with failing sensors. The proofs are each about one run.
-- That a run is given `:pass_pig` if no job is named.
+- That a run which rides out a dropout goes on to complete, wherever it falls. That's on the simulated trap too.
+- That a run is given `:pass_pig` if no job is named, and a dropout limit of 0 if none is given.
 - That an abort ends the run without waiting for its lock.
 - That a program can't be built if it drops, reuses or makes up a run, or calls a bypass that it has banned, and that its proof fails if it could `finish` a run early.
 - That `Run.start` is the only public way to get a run, and that only a run's own methods can change it. test/interface.sh checks that against the package's public interface.
@@ -158,8 +176,9 @@ The rules in those two lists are proved against watcher.stet, which keeps its ow
 
 - **A leak that stays within the purge limit isn't seen.** Readings can't tell product from purge gas, so the run waits for it to vent, and unlocks the door. During the air purge, such a leak meets the air.
 - **A leak into a trap that's standing by isn't seen.** A held trap may be at line pressure before it's released, and so may one that a `:door_only` run has left.
+- **What a lost sensor would have shown during a dropout isn't seen.** A refill or an open door is noticed only if it's still there when the sensor comes back. Until then, a door that's confirmed unlocked stays unlocked, and valves that are open stay open.
 - **The first purge believes a switch that reads shut, though it isn't yet proved.** If the switch is stuck at "shut" with the door open, purge gas reaches the crew.
 - **An abort may throw the bolt of an open door whose switch is dead.** If the bolt keeps the door from shutting, it has to be drawn by hand before the next run can purge.
-- **The site answers for sensible limits, and for one run at a time on a trap.** A venting limit above line pressure lets the door unlock on a full trap, and a purge limit that high hides every refill. With two runs at once, one can open the kicker while the other has the door unlocked.
+- **The site answers for sensible limits, and for one run at a time on a trap.** A venting limit above line pressure lets the door unlock on a full trap, and a purge limit that high hides every refill. A large dropout limit leaves the trap unwatched for that many scans. With two runs at once, one can open the kicker while the other has the door unlocked.
 
 The package believes what it's told. It can't detect a gauge that's stuck at a plausible pressure, two that both fail high, a false confirmation, or a switch that sticks at "shut" after reading open. It doesn't replace a trap's mechanical door interlock.
