@@ -117,31 +117,35 @@ limits
 
 ## What's proved
 
-These hold for any job, any limits, any readings and any order of calls. A pressure is *possible* if it's above -1100 millibars.
+These hold within one run, for any job, any limits, any readings and any order of calls. They go by the readings and the moves that you've confirmed.
 
-**When a command is issued,** going by that scan's reading and the moves that you've confirmed:
+A pressure is *possible* if it's above -1100 millibars, and the trap *reads vented* if its pressure is possible and below the venting limit. The *valves to the line* are the kicker, the equalizer and the mainline valve. Those and the purge valve are the *inlets*.
+
+**When a command is issued,** going by that scan's reading:
 - It's one that the table above gives for the current step, or an abort's lock of the door. `Step.allows` lists just those. Only an abort repeats a command that's under way or done.
-- The door is unlocked only when the trap reads a possible pressure below the venting limit, the vent is open and the trap is isolated.
-- The purge valve opens only on such a pressure, with the vent open and the door locked. The switch has to read shut, unless it's bypassed.
+- The door is unlocked only when the trap reads vented, the vent is open and the trap is isolated.
+- The purge valve opens only when the trap reads vented, with the vent open and the door locked. The switch has to read shut, unless it's bypassed.
 - The door is never unlocked once the trap has read above the purge limit since the purge valve was told to open.
 - The kicker and the mainline valve open only when both pressures are possible and the trap is within the tolerance of the line. The kicker also waits for the mainline valve.
-- Those two and the equalizer open only when the door is proven shut, unless the bypass has been used since the unlock was commanded. The switch counts as having read open from that command on, even before it's confirmed.
+- A valve to the line opens only when the door is proven shut, unless the bypass has been used since the unlock was commanded. Any open reading after that command counts toward the proof, even before the unlock is confirmed.
 
 **At every moment,** counting a part as maybe open from the run's command to open it until you confirm it shut:
 - While an inlet may be open, the door is locked. While the door may be unlocked, the vent is open and the trap is isolated.
 - The vent and a valve to the line are never both maybe open.
 - No valve to the line may be open, and no run has completed, unless `:air_purged` has been confirmed since the door was unlocked, with the door locked and the purge and vent valves open.
 - No valve to the line may be open in a `:door_only` run, or in a `:hold_for_release` run that hasn't been released.
-- A run that has ended has its trap isolated, and has taken back any unlock that wasn't confirmed. One that has completed also has its door locked and its vent shut.
+- A run that has ended has its trap isolated, and has commanded the lock if an unlock was left unconfirmed. One that has completed also has its door locked and its vent shut.
 
 **After every scan,** until the run has ended:
-- Unless the trap reads a possible pressure below the venting limit, no unlock is still under way, even on a dropout.
-- Unless the trap reads such a pressure, a door that the run unlocked has had its lock commanded if it reads shut. That leaves out a dropout that's ridden out with the trap's pressure missing.
-- Unless the trap reads such a pressure, `advance` doesn't ask for the crew to shut or open the door, or to load or unload a pig.
+- Unless the trap reads vented, an unlock that isn't yet confirmed has been taken back by a command to lock, even on a dropout.
+- Unless the trap reads vented, a door that the run unlocked, and that reads shut, has had its lock commanded. The exception is a dropout that's ridden out with the trap's pressure missing.
+- Unless the trap reads vented, `advance` doesn't ask for the crew to shut or open the door, or to load or unload a pig.
 - If the run was aborted after `vent` ended, its door is locked or has had its lock commanded, unless the switch reads open with no bypass. That includes a door that the run found unlocked, and the scan that ends the run.
-- The kicker isn't still opening unless the door is proven shut or bypassed, even on a dropout. Its pressures are compared only when it's commanded.
+- Unless the door is proven shut or bypassed, a kicker that's still opening has been told to close, even on a dropout. The other inlets go on opening through a dropout that's ridden out, and no valve is stopped because the trap and line pressures have drifted apart.
 
-The rules in those two lists are proved against watcher.stet, which keeps its own record of the commands and confirmations. Unless they say so, they don't cover a part that the run found open and hasn't yet shut.
+**An aborted run can end with its door unlocked,** even with pressure behind it. These rules say only when the lock is commanded, and an abort doesn't wait for it to move.
+
+The rules for every moment and every scan are proved against watcher.stet, which keeps its own record of the commands and confirmations. Unless they say so, they don't cover a valve that the run found open, or a door that it found unlocked, until the run has shut or locked it.
 
 **Over a run:**
 - `Run.start` gives a run at `isolate` that knows no positions. It has the job that it was given, which never changes.
@@ -149,9 +153,9 @@ The rules in those two lists are proved against watcher.stet, which keeps its ow
 - That event is accepted once, in its own step, and just while the purge valve, the lock or the kicker is confirmed open. A release is accepted just in a held run, once the vent is confirmed shut. A move can be confirmed only once, and only while it's that part's latest command.
 - After the vent is opened, the door isn't unlocked, the trap isn't opened to the line and the run doesn't complete until a purge has been confirmed with the purge and vent valves open.
 - A run aborts by itself in just the four cases above, on the scan that shows one, and with that reason. So with a dropout limit of 0, the first dropout aborts it with `:gauge_fault`.
-- A run never rides out more dropouts in a row than its limit. One that's ridden out waits with `:gauges`, and changes nothing but the count and whether the switch has read open. A scan with both pressures starts the count again, and no other method changes it.
+- A run never rides out more dropouts in a row than its limit. One that's ridden out waits with `:gauges`, and changes nothing but the count and whether the switch has read open. A scan with both pressures starts the count again, and only `advance` changes the count.
 - Once `vent` has ended, an abort first locks a door that isn't locked or being locked. It holds back just on a scan where the switch reads open, with no bypass in force and no unlock under way. An abort before then leaves the lock alone.
-- An abort commands every inlet shut again, before it waits for anything. If the valves move, it ends the run whatever the sensors read, and the outcome names the first abort's reason.
+- An abort commands every inlet shut again, before it waits for anything. If the valves and the lock then move, it ends the run whatever the sensors read, and the outcome names the first abort's reason.
 - The bypass is accepted just in `purge` and `close_door`, before the lock is commanded. No other method sets the switch aside, and no run begins with it set aside.
 - A run waits only for a pressure or a door reading that it lacks, or for an event that `confirm` would accept.
 - A healthy trap completes each job, with the table's commands in order. This proof is for a trap that does each thing by the next scan, and whose pressures are steady once it's vented or on line.
