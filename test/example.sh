@@ -1,0 +1,124 @@
+#!/bin/sh
+# Callers copy the README's example. This proves it, and has it drive a simulated station.
+set -e
+
+package=$PWD
+site=$(mktemp -d)
+trap 'rm -rf "$site"' EXIT
+cd "$site"
+mkdir src
+cp "$package/package.stet" .
+
+passes() {
+  stet "$@" > log 2>&1 || { cat log; exit 1; }
+}
+
+passes add "$package" acme/pigtrap
+sed -n '/^```stet$/,/^```$/{/^```/!p;}' "$package/README.md" > src/main.stet
+cat >> src/main.stet <<'END'
+
+type DeadStation {}
+
+DeadStation is Station {
+  fn next_scan(self) -> Station.next_scan { :ok(no_signal) }
+  fn send(self, _command: Command) {}
+  fn is_in_position(self, _command: Command) -> Bool { true }
+  fn has_happened(self, _event: Event) -> Bool { true }
+  fn is_stop_pressed(self) -> Bool { false }
+}
+
+fn main() {
+  with Station = DeadStation {} { Console.print("{launch()}") }
+}
+END
+passes prove
+passes build
+[ "$(tmp/main)" = "aborted(gauge_fault)" ]
+
+cat > src/main.tests <<'END'
+import acme/pigtrap { DoorSwitch, Valve }
+
+const inlets: [Valve; 4] = [:kicker, :equalizer, :mainline, :purge]
+const commands_in_a_run = 19
+
+// This station does just what the example's comments ask.
+type FakeStation {
+  // The part that gets this command, counting from 0, takes ten scans to move.
+  slow_command: Int? = none,
+  scan: Int = 0,
+  commands_sent: Int = 0,
+  moving: List<(Command, Int)> = [],
+  // It begins so that every command has a part to move.
+  open_valves: Set<Valve> = Set.of(inlets),
+  is_locked: Bool = false,
+  door_shuts_at: Int = 0,
+  pressure: i32 = 60_000,
+  happened: List<Event> = [],
+}
+
+fn FakeStation.carry_out(edit self, command: Command) {
+  match command {
+    :open(valve) => @open_valves.add(valve)
+    :close(valve) => _ = @open_valves.swap_remove(valve)
+    :lock_door | :unlock_door => @is_locked = command is :lock_door
+  }
+
+  @happened.push(:moved(command))
+  match command {
+    :open(:vent) => @pressure = 0
+    :open(:purge) => @happened.push(if @happened.has(:pig_loaded) { :air_purged } else { :purged })
+    :unlock_door => {
+      @door_shuts_at = @scan + 3
+      @happened.push(:pig_loaded)
+    }
+    :open(:equalizer) => @pressure = 60_000
+    :open(:kicker) => @happened.push(:pig_launched)
+    else => {}
+  }
+}
+
+FakeStation is Station {
+  fn next_scan(edit self) -> Station.next_scan {
+    @scan += 1
+    if @scan > 500 { panic("the run is stuck") }
+    for (command, due) in copy @moving {
+      if due == @scan { @carry_out(command) }
+    }
+
+    door: DoorSwitch = if @scan < @door_shuts_at { :open } else { :shut }
+    :ok(Reading { door, trap: @pressure, line: 60_000 })
+  }
+
+  fn send(edit self, command: Command) {
+    if command is :open(_) | :unlock_door and @moving.any(((_, due)) => due > @scan) {
+      panic("{command} was sent while another command was still under way")
+    }
+
+    @moving.push((command, @scan + (if @slow_command == @commands_sent { 10 } else { 1 })))
+    @commands_sent += 1
+  }
+
+  fn is_in_position(self, command: Command) -> Bool {
+    match command {
+      :open(valve) => @open_valves.has(valve)
+      :close(valve) => not @open_valves.has(valve)
+      :lock_door => @is_locked
+      :unlock_door => not @is_locked
+    }
+  }
+
+  fn has_happened(self, event: Event) -> Bool { @happened.has(event) }
+  fn is_stop_pressed(self) -> Bool { false }
+}
+
+fn FakeStation.run_example(edit self) -> Outcome {
+  with Station = edit self { return launch() }
+}
+
+test "the example waits for a part that's slow" {
+  var station = FakeStation { slow_command: each(0..commands_in_a_run) }
+  expect station.run_example() == :completed
+  expect station.open_valves.is_empty() and station.commands_sent == commands_in_a_run
+}
+END
+passes test --thorough
