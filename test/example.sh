@@ -41,12 +41,18 @@ import acme/pigtrap { DoorSwitch, Valve }
 const inlets: [Valve; 4] = [:kicker, :equalizer, :mainline, :purge]
 const commands_in_a_run = 19
 
+data Sent { command: Command, scan: Int }
+
 // This station does just what the example's comments ask.
 type FakeStation {
-  // The part that gets this command, counting from 0, takes ten scans to move.
+  // How many scans a command takes to reach its part.
+  link_delay: Int = 1,
+  // Parts move at once, but the one that gets this command, counting from 0, takes nine scans.
   slow_command: Int? = none,
+  stop_at: Int? = none,
   scan: Int = 0,
-  commands_sent: Int = 0,
+  sent: List<Sent> = [],
+  // Each move that a part has yet to finish, and the scan on which it will.
   moving: List<(Command, Int)> = [],
   // It begins so that every command has a part to move.
   open_valves: Set<Valve> = Set.of(inlets),
@@ -54,6 +60,25 @@ type FakeStation {
   door_shuts_at: Int = 0,
   pressure: i32 = 60_000,
   happened: List<Event> = [],
+}
+
+fn part_name(command: Command) -> Text {
+  if command is :open(valve) | :close(valve) { valve.name } else { "lock" }
+}
+
+fn FakeStation.pass_a_scan(edit self) {
+  @scan += 1
+  for number, Sent { command, scan } in copy @sent {
+    if scan + @link_delay != @scan { continue }
+    @moving.retain(((other, _)) => other == command or part_name(other) != part_name(command))
+    @moving.push((command, @scan + (if @slow_command == number { 9 } else { 0 })))
+  }
+
+  for (command, due) in copy @moving {
+    if due == @scan { @carry_out(command) }
+  }
+
+  @moving.retain(((_, due)) => due > @scan)
 }
 
 fn FakeStation.carry_out(edit self, command: Command) {
@@ -79,23 +104,18 @@ fn FakeStation.carry_out(edit self, command: Command) {
 
 FakeStation is Station {
   fn next_scan(edit self) -> Station.next_scan {
-    @scan += 1
+    @pass_a_scan()
     if @scan > 500 { panic("the run is stuck") }
-    for (command, due) in copy @moving {
-      if due == @scan { @carry_out(command) }
-    }
-
     door: DoorSwitch = if @scan < @door_shuts_at { :open } else { :shut }
     :ok(Reading { door, trap: @pressure, line: 60_000 })
   }
 
   fn send(edit self, command: Command) {
-    if command is :open(_) | :unlock_door and @moving.any(((_, due)) => due > @scan) {
+    if command is :open(_) | :unlock_door and not @moving.is_empty() {
       panic("{command} was sent while another command was still under way")
     }
 
-    @moving.push((command, @scan + (if @slow_command == @commands_sent { 10 } else { 1 })))
-    @commands_sent += 1
+    @sent.push(Sent { command, scan: @scan })
   }
 
   fn is_in_position(self, command: Command) -> Bool {
@@ -108,17 +128,31 @@ FakeStation is Station {
   }
 
   fn has_happened(self, event: Event) -> Bool { @happened.has(event) }
-  fn is_stop_pressed(self) -> Bool { false }
+  fn is_stop_pressed(self) -> Bool { @stop_at == @scan }
 }
 
 fn FakeStation.run_example(edit self) -> Outcome {
   with Station = edit self { return launch() }
 }
 
+// Returns the scan on which a run that nothing disturbs first sends this command.
+fn FakeStation.scan_that_sends(take self, command: Command) -> Int {
+  expect @run_example() == :completed
+  sent = @sent.first_where(sent => sent.command == command) else panic("{command} wasn't sent")
+  sent.scan
+}
+
 test "the example waits for a part that's slow" {
   var station = FakeStation { slow_command: each(0..commands_in_a_run) }
   expect station.run_example() == :completed
-  expect station.open_valves.is_empty() and station.commands_sent == commands_in_a_run
+  expect station.open_valves.is_empty() and station.sent.size == commands_in_a_run
+}
+
+test "a run that's stopped with an opening still on the link returns only once that's been undone" {
+  var station = FakeStation { link_delay: 15 }
+  station.stop_at = station.scan_that_sends(:open(:equalizer)) + 3
+  expect station.run_example() == :aborted(:operator_stop)
+  expect station.happened.has(:moved(:open(:equalizer))) and station.open_valves.is_empty()
 }
 END
 passes test --thorough
