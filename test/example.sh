@@ -50,6 +50,7 @@ type FakeStation {
   // Parts move at once, but the one that gets this command, counting from 0, takes nine scans.
   slow_command: Int? = none,
   stop_at: Int? = none,
+  is_stop_held: Bool = false,
   scan: Int = 0,
   sent: List<Sent> = [],
   // Each move that a part has yet to finish, and the scan on which it will.
@@ -81,6 +82,10 @@ fn FakeStation.pass_a_scan(edit self) {
   @moving.retain(((_, due)) => due > @scan)
 }
 
+fn FakeStation.is_at_rest(self) -> Bool {
+  @moving.is_empty() and @sent.all(sent => sent.scan + @link_delay <= @scan)
+}
+
 fn FakeStation.carry_out(edit self, command: Command) {
   match command {
     :open(valve) => @open_valves.add(valve)
@@ -105,13 +110,13 @@ fn FakeStation.carry_out(edit self, command: Command) {
 FakeStation is Station {
   fn next_scan(edit self) -> Station.next_scan {
     @pass_a_scan()
-    if @scan > 500 { panic("the run is stuck") }
+    if @scan > 2000 { panic("the run is stuck") }
     door: DoorSwitch = if @scan < @door_shuts_at { :open } else { :shut }
     :ok(Reading { door, trap: @pressure, line: 60_000 })
   }
 
   fn send(edit self, command: Command) {
-    if command is :open(_) | :unlock_door and not @moving.is_empty() {
+    if command is :open(_) | :unlock_door and not @is_at_rest() {
       panic("{command} was sent while another command was still under way")
     }
 
@@ -128,11 +133,31 @@ FakeStation is Station {
   }
 
   fn has_happened(self, event: Event) -> Bool { @happened.has(event) }
-  fn is_stop_pressed(self) -> Bool { @stop_at == @scan }
+
+  fn is_stop_pressed(self) -> Bool {
+    @stop_at is some(at) and (@scan == at or (@is_stop_held and @scan > at))
+  }
 }
 
+// However the example ends, the trap has to be isolated, and stay so while the link empties.
 fn FakeStation.run_example(edit self) -> Outcome {
-  with Station = edit self { return launch() }
+  outcome = with Station = edit self { launch() }
+  var later = copy self
+  loop {
+    expect not inlets.any(valve => later.open_valves.has(valve))
+    if later.is_at_rest() { return outcome }
+    later.pass_a_scan()
+  }
+}
+
+// Stops a run on each of its scans in turn.
+fn FakeStation.stop_at_every_scan(self) {
+  var undisturbed = copy self
+  expect undisturbed.run_example() == :completed
+  for stop_at in 1..=undisturbed.scan {
+    var station = FakeStation { ..self, stop_at }
+    expect station.run_example() == :aborted(:operator_stop)
+  }
 }
 
 // Returns the scan on which a run that nothing disturbs first sends this command.
@@ -143,7 +168,7 @@ fn FakeStation.scan_that_sends(take self, command: Command) -> Int {
 }
 
 test "the example waits for a part that's slow" {
-  var station = FakeStation { slow_command: each(0..commands_in_a_run) }
+  var station = FakeStation { link_delay: each(1, 15), slow_command: each(0..commands_in_a_run) }
   expect station.run_example() == :completed
   expect station.open_valves.is_empty() and station.sent.size == commands_in_a_run
 }
@@ -153,6 +178,17 @@ test "a run that's stopped with an opening still on the link returns only once t
   station.stop_at = station.scan_that_sends(:open(:equalizer)) + 3
   expect station.run_example() == :aborted(:operator_stop)
   expect station.happened.has(:moved(:open(:equalizer))) and station.open_valves.is_empty()
+}
+
+test "a run that's stopped on any scan leaves the trap isolated, however late the link" {
+  set_time_limit(120s)
+  FakeStation { link_delay: each(1..=16), is_stop_held: each(false, true) }.stop_at_every_scan()
+}
+
+test "so does one with a part that's slow too" {
+  set_time_limit(120s)
+  slow_command = each(0..commands_in_a_run)
+  FakeStation { link_delay: 12, slow_command, is_stop_held: each(false, true) }.stop_at_every_scan()
 }
 END
 passes test --thorough
