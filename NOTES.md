@@ -36,6 +36,7 @@ Each holds for every job.
 - The door is proven shut once its switch has read open since the unlock, and then reads shut. One such reading is enough, even from a switch that has read `faulty` or was bypassed before the purge.
 - The purge, equalizing and mainline valves wait for the door as the kicker does, and the bypass covers them too.
 - The kicker opens only once the mainline valve is confirmed open. The pressures are compared only when it's commanded, so it goes on opening if they drift apart, or go missing within the dropout limit.
+- A move is confirmed only once its command has reached the part, and the part has since been seen at rest in position. So README.md's example returns only when every inlet is shut with no opening still to come, however late its link delivers commands, as long as they keep their order.
 - The control system confirms each move, the end of each purge, a release, and that the pig has been loaded, unloaded, launched or received.
 - An event that the run isn't waiting for is refused with `NotAwaited`, and isn't remembered. So a pig signaller's pulse has to be held until the run asks for it.
 - The bypass is refused with `NotAtDoor` unless the step is `purge` or `close_door` and the lock hasn't been commanded yet. A switch that fails after that aborts the run, unless it's on a dropout that's ridden out. A bypass used in `close_door` lasts for the rest of the run, however long it stands by.

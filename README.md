@@ -9,11 +9,14 @@ Add it to a program with `stet add DIR acme/pigtrap`, where DIR is this folder. 
 ```stet
 import acme/pigtrap { Command, Event, Limits, Outcome, Reading, Run }
 
-// Your control system.
+// Your control system. Its link may delay commands or lose them, but never reorders them.
 port Station {
   next_scan() within 1s -> Reading
-  send(command: Command)
-  // Whether the part's limit switch shows it at rest in that position now.
+  // Returns the command's number, which is higher than any before it, even after a restart.
+  send(command: Command) -> Int
+  // The number of the last command that has reached the part which this one moves.
+  last_received(command: Command) -> Int?
+  // Whether the part's limit switch shows it at rest in that position, since it received that.
   is_in_position(command: Command) -> Bool
   // From a gas test, a pig signaller, the crew or the control room, and about this run only.
   // Each purge needs its own gas test, and a release counts only once the run has asked for it.
@@ -24,20 +27,33 @@ port Station {
 const limits = Limits { venting_limit: 50, equalizing_tolerance: 500, purge_limit: 2000 }
 const no_signal = Reading { door: :faulty, trap: none, line: none }
 
-fn is_confirmed(event: Event) -> Bool {
-  if event is :moved(command) { return Station.is_in_position(command) }
-  Station.has_happened(event)
+// Until a command has reached its part, an earlier one may still move the part the other way.
+fn has_moved(command: Command, first_number: Int) -> Bool {
+  Station.last_received(command) is some(number)
+    and number >= first_number
+    and Station.is_in_position(command)
 }
 
 fn launch() -> Outcome {
   var run = Run.start(:launcher, limits)
+  var unconfirmed = Map<Command, Int>()  // Each move, and the number that it was first sent under.
   while not run.has_ended() {
     reading = if Station.next_scan() is :ok(scan) { scan } else { no_signal }
     if Station.is_stop_pressed() { run.abort(:operator_stop) }
 
+    for command, first_number in copy unconfirmed {
+      if not has_moved(command, first_number) { continue }
+      _ = unconfirmed.swap_remove(command)
+      run.confirm(:moved(command)) catch _ {}  // An abort may have overtaken the command.
+    }
+
     match run.advance(reading) {
-      :move(command) => Station.send(command)
-      :wait(:confirmation(event)) if is_confirmed(event) => {
+      :move(command) => {
+        number = Station.send(command)
+        if not unconfirmed.has(command) { unconfirmed[command] = number }
+      }
+      :wait(:confirmation(:moved(_))) => {}
+      :wait(:confirmation(event)) if Station.has_happened(event) => {
         run.confirm(event) catch _ { run.abort(:valve_fault) }
       }
       :wait(_) | :step_done => {}
@@ -51,7 +67,9 @@ fn launch() -> Outcome {
 - **Pressures are in millibars above the air outside,** so a vented trap reads about 0. Pass `none` for a gauge that has failed, or whose reading didn't arrive.
 - **The limits above are only examples,** and none of the three has a default. The *purge limit* is the highest trap pressure that your purge can cause. Building a `Limits` panics unless its venting limit is above 0, its tolerance and its [dropout limit](#dropouts) are 0 or more, and its purge limit is at least its venting limit.
 - **Call `advance` on every scan,** even while the run waits, since that's when it looks for danger.
-- **A command isn't sent again while the run waits for it.** Confirm it with `:moved(command)` when the part is in position. Never go by an earlier report, since a run shuts an inlet more than once, and both purges and locks the door twice.
+- **A command isn't sent again while the run waits for it.**
+- **Confirm `:moved(command)` only once the command has reached its part, and the part has since been seen at rest in that position.** Position alone isn't enough, since a valve that reads shut may have an opening still on its way. Never go by an earlier move's report either, since a run shuts an inlet more than once, and both purges and locks the door twice.
+- **So your control system has to know which commands have reached each part,** and that none overtakes another. In the example, each part reports the number of its last command. If yours can't, you need a sure limit on how long a command can take, and have to let that pass before you look at the part.
 - **The package has no clock.** If a wait lasts too long, call `abort` with `:timed_out`, `:valve_fault`, `:lock_fault` or `:pig_stuck`. A wait for `:released` may rightly last any time.
 - **After an abort, keep advancing,** since that's what shuts the valves. A program that drops a run doesn't compile, and one that could `finish` it before it has ended can't be released.
 
@@ -169,7 +187,7 @@ The rules for every moment and every scan are proved against watcher.stet, which
 - That an abort ends the run without waiting for its lock.
 - That a program can't be built if it drops, reuses or makes up a run, or calls a bypass that it has banned, and that its proof fails if it could `finish` a run early.
 - That `Run.start` is the only public way to get a run, and that only a run's own methods can change it. test/interface.sh checks that against the package's public interface.
-- That the example above passes its proof, and waits for each part to arrive when that part is slow.
+- That the example above passes its proof, and waits for each part to arrive when that part is slow. On a link from 1 to 16 scans late, it returns with every inlet shut and no opening still to come, whichever scan it's stopped on.
 
 ## What's checked at run time
 

@@ -21,7 +21,8 @@ type DeadStation {}
 
 DeadStation is Station {
   fn next_scan(self) -> Station.next_scan { :ok(no_signal) }
-  fn send(self, _command: Command) {}
+  fn send(self, _command: Command) -> Int { 0 }
+  fn last_received(self, _command: Command) -> Int? { 0 }
   fn is_in_position(self, _command: Command) -> Bool { true }
   fn has_happened(self, _event: Event) -> Bool { true }
   fn is_stop_pressed(self) -> Bool { false }
@@ -47,12 +48,14 @@ data Sent { command: Command, scan: Int }
 type FakeStation {
   // How many scans a command takes to reach its part.
   link_delay: Int = 1,
-  // Parts move at once, but the one that gets this command, counting from 0, takes nine scans.
+  // Parts move at once, but the one that gets the command with this number takes nine scans.
   slow_command: Int? = none,
   stop_at: Int? = none,
   is_stop_held: Bool = false,
   scan: Int = 0,
+  // A command's number is its position here.
   sent: List<Sent> = [],
+  received: Map<Text, Int> = Map(),
   // Each move that a part has yet to finish, and the scan on which it will.
   moving: List<(Command, Int)> = [],
   // It begins so that every command has a part to move.
@@ -71,6 +74,7 @@ fn FakeStation.pass_a_scan(edit self) {
   @scan += 1
   for number, Sent { command, scan } in copy @sent {
     if scan + @link_delay != @scan { continue }
+    @received[part_name(command)] = number
     @moving.retain(((other, _)) => other == command or part_name(other) != part_name(command))
     @moving.push((command, @scan + (if @slow_command == number { 9 } else { 0 })))
   }
@@ -115,13 +119,16 @@ FakeStation is Station {
     :ok(Reading { door, trap: @pressure, line: 60_000 })
   }
 
-  fn send(edit self, command: Command) {
+  fn send(edit self, command: Command) -> Int {
     if command is :open(_) | :unlock_door and not @is_at_rest() {
       panic("{command} was sent while another command was still under way")
     }
 
     @sent.push(Sent { command, scan: @scan })
+    @sent.size - 1
   }
+
+  fn last_received(self, command: Command) -> Int? { @received.get(part_name(command)) }
 
   fn is_in_position(self, command: Command) -> Bool {
     match command {
