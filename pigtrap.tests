@@ -1040,3 +1040,29 @@ test "with the bypass, a kicker goes on opening through a lost scan" {
   expect run.advance(pressurized) == :wait(:confirmation(:moved(:open(:kicker))))
   _ = run.stop()
 }
+
+// Returns a run that's waiting for `pig_launched`.
+fn kicking() -> Run {
+  var run = equalizing()
+  _ = run.work(pressurized)
+  expect run.advance(pressurized) == :wait(:confirmation(:pig_launched))
+  run
+}
+
+fn Run.expect_to_wait_for(edit self, reading: Reading, inlet: Valve) {
+  expect @advance(reading) == :wait(:confirmation(:moved(:close(inlet))))
+}
+
+test "a second abort repeats a command that was lost, and keeps the first reason" {
+  var run = kicking()
+  expect run.advance(lost) == :move(:close(:kicker))
+  for command in isolation[1..] { run.expect_move(pressurized, command) }
+  run.expect_to_wait_for(pressurized, :kicker)
+
+  run.abort(:timed_out)
+  expect run.advance(pressurized) == :move(:close(:kicker))
+  run.expect_to_wait_for(pressurized, :kicker)
+  expect run.accepts(:moved(:close(:kicker)))
+  expect run.advance(pressurized) == :step_done and run.has_ended()
+  expect run.stop() == :aborted(:gauge_fault)
+}

@@ -50,6 +50,9 @@ type FakeStation {
   link_delay: Int = 1,
   // Parts move at once, but the one that gets the command with this number takes nine scans.
   slow_command: Int? = none,
+  // This scan is lost, along with any command that's sent on it.
+  lost_scan: Int? = none,
+  is_pig_stuck: Bool = false,
   stop_at: Int? = none,
   is_stop_held: Bool = false,
   scan: Int = 0,
@@ -73,7 +76,7 @@ fn part_name(command: Command) -> Text {
 fn FakeStation.pass_a_scan(edit self) {
   @scan += 1
   for number, Sent { command, scan } in copy @sent {
-    if scan + @link_delay != @scan { continue }
+    if scan + @link_delay != @scan or @lost_scan == scan { continue }
     @received[part_name(command)] = number
     @moving.retain(((other, _)) => other == command or part_name(other) != part_name(command))
     @moving.push((command, @scan + (if @slow_command == number { 9 } else { 0 })))
@@ -106,7 +109,7 @@ fn FakeStation.carry_out(edit self, command: Command) {
       @happened.push(:pig_loaded)
     }
     :open(:equalizer) => @pressure = 60_000
-    :open(:kicker) => @happened.push(:pig_launched)
+    :open(:kicker) if not @is_pig_stuck => @happened.push(:pig_launched)
     else => {}
   }
 }
@@ -115,6 +118,8 @@ FakeStation is Station {
   fn next_scan(edit self) -> Station.next_scan {
     @pass_a_scan()
     if @scan > 2000 { panic("the run is stuck") }
+    if @lost_scan == @scan { return :timed_out }
+
     door: DoorSwitch = if @scan < @door_shuts_at { :open } else { :shut }
     :ok(Reading { door, trap: @pressure, line: 60_000 })
   }
@@ -196,6 +201,13 @@ test "so does one with a part that's slow too" {
   set_time_limit(120s)
   slow_command = each(0..commands_in_a_run)
   FakeStation { link_delay: 12, slow_command, is_stop_held: each(false, true) }.stop_at_every_scan()
+}
+
+test "a lost command to close the kicker is sent again, without anyone pressing stop" {
+  lost_scan = FakeStation {}.scan_that_sends(:open(:kicker)) + 10
+  var station = FakeStation { lost_scan, is_pig_stuck: true }
+  expect station.run_example() == :aborted(:gauge_fault)
+  expect station.sent.has(Sent { command: :close(:kicker), scan: lost_scan })
 }
 END
 passes test --thorough
