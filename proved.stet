@@ -225,6 +225,23 @@ spec fn calls_to_end(run: Run) -> Int {
   open_inlets + (if at.lock is :closing | :shut { 0 } else { 1 }) + 1
 }
 
+// Whichever of its commands have been lost, a run that's aborted whenever it waits ends with the
+// trap isolated, as long as the inlets obey from here on. So only a new command is confirmed, and
+// never the lock's. Each scan also says whether the run is aborted once more just before it.
+pub fn abort_past_losses(edit run: Run, reason: AbortReason, scans: [(Reading, Bool); 8]) {
+  claim run.has_ended() and run.positions.is_isolated()
+
+  run.abort(reason)
+  for (reading, is_aborted_again) in scans {
+    if is_aborted_again { run.abort(reason) }
+    match run.advance(reading) {
+      :move(:close(valve)) => run.confirm(:moved(:close(valve))) catch _ {}
+      :wait(_) => run.abort(reason)
+      :move(_) | :step_done => {}
+    }
+  }
+}
+
 // A trap with working sensors, whose gauge reads `empty` once it's vented and `full` on line.
 pub data HealthyTrap { limits: Limits, empty: Millibars, full: Millibars, line: Millibars }
   where -1100 < empty < limits.venting_limit

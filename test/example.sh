@@ -209,5 +209,27 @@ test "a lost command to close the kicker is sent again, without anyone pressing 
   expect station.run_example() == :aborted(:gauge_fault)
   expect station.sent.has(Sent { command: :close(:kicker), scan: lost_scan })
 }
+
+test "whichever scan is lost with its command, the example returns with the trap isolated" {
+  set_time_limit(120s)
+  station = FakeStation { link_delay: each(1, 15) }
+  var undisturbed = copy station
+  expect undisturbed.run_example() == :completed
+  for lost_scan in 1..=undisturbed.scan {
+    var unlucky = FakeStation { ..station, lost_scan }
+    outcome = unlucky.run_example()
+
+    // No reading aborts a run that's isolating its trap, so only a lost command can.
+    first_opening = undisturbed.sent[4].scan
+    last_closings = undisturbed.sent[commands_in_a_run - 2].scan
+    expect outcome == if first_opening <= lost_scan < last_closings {
+      :aborted(:gauge_fault)
+    } else if undisturbed.sent.any(sent => sent.scan == lost_scan) {
+      :aborted(:timed_out)
+    } else {
+      :completed
+    }
+  }
+}
 END
 passes test --thorough
