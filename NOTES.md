@@ -19,6 +19,7 @@ Each holds for every job.
 11. A run's job never changes. A `door_only` run never opens the trap to the line, and a `hold_for_release` run doesn't before it's released.
 12. A run never rides out more dropouts in a row than its dropout limit. A *dropout* is a scan that lacks a pressure, from `vent` until `shut_in` begins.
 13. With a dropout limit of 0, or none given, every answer is what it would be if there were no such limit: the first dropout aborts the run with `gauge_fault`.
+14. However often a run is aborted, every inlet gets its command, and the run ends once they're all confirmed shut.
 
 ## Other rules
 - A pressure of -1100 millibars or less is a gauge fault, since no vacuum is that deep. That aborts the run at once, on either gauge, even if the other pressure is missing.
@@ -43,7 +44,9 @@ Each holds for every job.
 - An abort commands all four inlets shut again, all before it waits for any. It gives one command a scan, in a fixed order, whichever are open: kicker, equalizer, mainline, purge. While one isn't confirmed shut, the run doesn't end.
 - An abort opens nothing and leaves the vent as it is, so it may leave the trap under pressure.
 - Once the `vent` step has ended, an abort locks any door that isn't locked or being locked, even one that the run found unlocked. It holds back only on a scan where the switch reads open, with no bypass in force and no unlock under way. That command comes before the inlets', and the run doesn't wait for it. An abort in `isolate` or `vent` leaves the lock alone.
-- A second abort keeps the first one's reason. An abort after the job's work is done, but before `shut_in` has ended, still ends the run as aborted.
+- If an aborted run's latest scan waited for an inlet, a second abort has it repeat its unconfirmed commands to lock the door and close the inlets, as README.md says. At any other time it changes nothing, and the first reason always stands. A lock's repeat that's still held back when the last inlet is confirmed doesn't keep the run from ending.
+- README.md's example aborts with `timed_out` whenever it has waited 600 scans for a move, so it gets past a lost command with nobody pressing stop. It puts no limit on its other waits.
+- An abort after the job's work is done, but before `shut_in` has ended, still ends the run as aborted.
 - A switch that reads open counts toward the door's proof from the scan after the unlock is commanded, even if the unlock isn't confirmed yet. The door can move before that confirmation arrives, and the reading shows just as well that the switch isn't stuck.
 - No reading aborts a run that's isolating its trap, so a door switch that fails after the pig has passed doesn't keep the run from completing.
 - A run moves only its trap's own valves. Sending the line's flow through the trap is left to the control system.

@@ -26,6 +26,7 @@ port Station {
 
 const limits = Limits { venting_limit: 50, equalizing_tolerance: 500, purge_limit: 2000 }
 const no_signal = Reading { door: :faulty, trap: none, line: none }
+const scans_for_a_move = 600  // Allow for your slowest link and your slowest valve.
 
 // Until a command has reached its part, an earlier one may still move the part the other way.
 fn has_moved(command: Command, first_number: Int) -> Bool {
@@ -37,6 +38,7 @@ fn has_moved(command: Command, first_number: Int) -> Bool {
 fn launch() -> Outcome {
   var run = Run.start(:launcher, limits)
   var unconfirmed = Map<Command, Int>()  // Each move, and the number that it was first sent under.
+  var scans_waited = 0  // For a move, since the latest command.
   while not run.has_ended() {
     reading = if Station.next_scan() is :ok(scan) { scan } else { no_signal }
     if Station.is_stop_pressed() { run.abort(:operator_stop) }
@@ -51,8 +53,13 @@ fn launch() -> Outcome {
       :move(command) => {
         number = Station.send(command)
         if not unconfirmed.has(command) { unconfirmed[command] = number }
+        scans_waited = 0
       }
-      :wait(:confirmation(:moved(_))) => {}
+      // The command may have been lost. If the run is already aborted, this has it sent again.
+      :wait(:confirmation(:moved(_))) => {
+        scans_waited += 1
+        if scans_waited >= scans_for_a_move { run.abort(:timed_out) }
+      }
       :wait(:confirmation(event)) if Station.has_happened(event) => {
         run.confirm(event) catch _ { run.abort(:valve_fault) }
       }
@@ -67,8 +74,8 @@ fn launch() -> Outcome {
 - **Pressures are in millibars above the air outside,** so a vented trap reads about 0. Pass `none` for a gauge that has failed, or whose reading didn't arrive.
 - **The limits above are only examples,** and none of the three has a default. The *purge limit* is the highest trap pressure that your purge can cause. Building a `Limits` panics unless its venting limit is above 0, its tolerance and its [dropout limit](#dropouts) are 0 or more, and its purge limit is at least its venting limit.
 - **Call `advance` on every scan,** even while the run waits, since that's when it looks for danger.
-- **A command isn't sent again while the run waits for it.**
-- **Confirm `:moved(command)` only once the command has reached its part, and the part has since been seen at rest in that position.** Position alone isn't enough, since a valve that reads shut may have an opening still on its way. Never go by an earlier move's report either, since a run shuts an inlet more than once, and both purges and locks the door twice.
+- **A command isn't sent again while the run waits for it,** unless you [abort](#aborts) the run.
+- **Confirm `:moved(command)` only once the command has reached its part, and the part has since been seen at rest in that position.** Position alone isn't enough, since a valve that reads shut may have an opening still on its way. Never go by an earlier move's report either, since a run shuts an inlet more than once, and both purges and locks the door twice. When a command is repeated, any one copy of it will do. If you held out for the latest, a held stop button could keep the run from ever ending.
 - **So your control system has to know which commands have reached each part,** and that none overtakes another. In the example, each part reports the number of its last command. If yours can't, you need a sure limit on how long a command can take, and have to let that pass before you look at the part.
 - **The package has no clock.** If a wait lasts too long, call `abort` with `:timed_out`, `:valve_fault`, `:lock_fault` or `:pig_stuck`. A wait for `:released` may rightly last any time.
 - **After an abort, keep advancing,** since that's what shuts the valves. A program that drops a run doesn't compile, and one that could `finish` it before it has ended can't be released.
@@ -104,6 +111,12 @@ From `vent` until `shut_in` begins, a run aborts by itself, with the first of th
 | `:pressure_at_door` | The trap is at or above the venting limit, whatever the switch reads, from the end of `vent` until the door is first confirmed locked, or from the command to unlock until it's confirmed locked again |
 | `:trap_refilled` | The trap is above the purge limit, from the first command to open the purge valve until the command to unlock, or from when the door is confirmed locked again until `purge_air` has ended |
 | `:door_not_shut` | A door that the run is locking or has locked stops reading shut, without the bypass. On a dropout, only a switch that reads open counts |
+
+## Aborts
+
+An abort commands the door locked if it's free, and then closes the kicker, equalizer, mainline and purge valves, one command a scan. The run ends once those four are confirmed shut.
+
+**If a command may have been lost, abort again.** When an aborted run's latest scan waited for an inlet, that has it repeat its unconfirmed commands to lock the door and close the inlets. They come one a scan, in the same order, and the run then waits as before. The lock's is held back while the switch reads open with no bypass. A confirmation is still accepted meanwhile, and that command then isn't repeated. At any other time a second abort changes nothing, so it's safe to abort on every scan. The first reason always stands.
 
 **A run that's aborted after its door was unlocked may leave air in the trap,** since an abort doesn't purge. Product and air can ignite, so don't put that trap on line by hand. Take it through a new run, whose purges clear the air.
 
@@ -174,6 +187,8 @@ The rules for every moment and every scan are proved against watcher.stet, which
 - A run never rides out more dropouts in a row than its limit. One that's ridden out waits with `:gauges`, and changes nothing but the count and whether the switch has read open. A scan with both pressures starts the count again, and only `advance` changes the count.
 - Once `vent` has ended, an abort first locks a door that isn't locked or being locked. It holds back just on a scan where the switch reads open, with no bypass in force and no unlock under way. An abort before then leaves the lock alone.
 - An abort commands every inlet shut again, before it waits for anything. If the valves and the lock then move, it ends the run whatever the sensors read, and the outcome names the first abort's reason.
+- A second abort changes nothing unless the aborted run's latest scan waited for an inlet. Then each unconfirmed command to close an inlet is repeated once, before the run waits again. So is the lock's, ahead of any other, on the first scan where the switch doesn't read open or is bypassed, unless the run has ended by then.
+- Whichever commands were lost, and however often the run is aborted, it ends within eight scans if it's aborted whenever it waits and each inlet is confirmed as soon as it's next told to close. Once an aborted run's inlets are all confirmed shut, it ends within two scans, without waiting for its lock.
 - The bypass is accepted just in `purge` and `close_door`, before the lock is commanded. No other method sets the switch aside, and no run begins with it set aside.
 - A run waits only for a pressure or a door reading that it lacks, or for an event that `confirm` would accept.
 - A healthy trap completes each job, with the table's commands in order. This proof is for a trap that does each thing by the next scan, and whose pressures are steady once it's vented or on line.
@@ -184,10 +199,10 @@ The rules for every moment and every scan are proved against watcher.stet, which
 - That a trap with slow valves completes each job, that one with a dead switch does with the bypass, and that a new run can follow an abort at any moment. These run against a simulated trap with failing sensors. The proofs are each about one run.
 - That a run which rides out a dropout goes on to complete, wherever it falls. That's on the simulated trap too.
 - That a run is given `:pass_pig` if no job is named, and a dropout limit of 0 if none is given.
-- That an abort ends the run without waiting for its lock.
+- That the inlets' commands, and their repeats, come in the order given.
 - That a program can't be built if it drops, reuses or makes up a run, or calls a bypass that it has banned, and that its proof fails if it could `finish` a run early.
 - That `Run.start` is the only public way to get a run, and that only a run's own methods can change it. test/interface.sh checks that against the package's public interface.
-- That the example above passes its proof, and waits for each part to arrive when that part is slow. On a link from 1 to 16 scans late, it returns with every inlet shut and no opening still to come, whichever scan it's stopped on.
+- That the example above passes its proof, and waits for each part to arrive when that part is slow. On a link from 1 to 16 scans late, it returns with every inlet shut and no opening still to come, whichever scan it's stopped on. It also does if any one scan is lost along with its command.
 
 ## What's checked at run time
 

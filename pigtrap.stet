@@ -72,6 +72,10 @@ pub unique type Run {
   pub readonly is_signed_off: Bool = false,
   // How many dropouts in a row the run has ridden out, up to the latest scan.
   pub readonly dropouts: Int = 0,
+  // Whether the run has been aborted, and its latest scan waited for an inlet.
+  pub readonly is_stalled: Bool = false,
+  // The positions when a stalled run was last aborted again, less each move that it has repeated.
+  pub readonly overdue: Positions = Positions {},
 } must finish
   claim @has_positions_for_step()
   // A run takes only the steps of its own job.
@@ -108,6 +112,13 @@ pub unique type Run {
   // Only a scan counts a dropout, or starts the count again.
   claim 0 <= @dropouts <= @limits.dropout_limit
   claim every pub method except [advance] { @dropouts == old @dropouts }
+  // Only a scan stalls a run, and only aborting a stalled run has it repeat a command.
+  claim @step is :shut_in(:aborted(_)) or not @is_stalled
+  claim @step is :shut_in(:aborted(_)) | :ended(:aborted(_)) or @overdue == Positions {}
+  claim every pub method except [advance] { @is_stalled == old @is_stalled }
+  claim every pub method except [advance, abort] { @overdue == old @overdue }
+  // No repeat gets ahead of an inlet's first command.
+  claim (not @is_stalled and @overdue == Positions {}) or @has_told_every_inlet()
   // The site's limits and the job stay as they were given.
   claim every pub method {
     @limits == old @limits and @trap == old @trap and @job == old @job
@@ -217,10 +228,19 @@ pub fn Run.advance(edit self, reading: Reading) -> Action {
     }
   }
 
-  // A command isn't repeated, except by an abort.
+  // A command isn't repeated, except by an abort. One that's overdue stays so until its one repeat.
   claim if result is :move(command) and @step == old @step {
-    not (old @positions).is_under_way(command) and not (old @positions).is_done(command)
+    not (old @positions).is_done(command)
+      and (not (old @positions).is_under_way(command) or (old @overdue).is_under_way(command))
   }
+
+  claim every command: Command {
+    if command is :close(_) | :lock_door {
+      @is_overdue(command) == ((old self).is_overdue(command) and result != :move(command))
+    }
+  }
+
+  claim @is_stalled == (@is_aborting() and result is :wait(_))
 
   // A move is under way only if it was issued.
   claim if result is :move(command) { @positions.is_under_way(command) }
@@ -234,7 +254,9 @@ pub fn Run.advance(edit self, reading: Reading) -> Action {
   spec is_lock_due = old @is_past_vent and match old @positions.lock {
     :opening => true
     :unknown | :open => reading.door is :shut | :faulty or old @is_bypassed
-    :closing | :shut => false
+    :closing =>
+      old @overdue.lock is :closing and (reading.door is :shut | :faulty or old @is_bypassed)
+    :shut => false
   }
 
   claim if @step is :shut_in(_) or old @step is :shut_in(_) {
@@ -251,12 +273,9 @@ pub fn Run.advance(edit self, reading: Reading) -> Action {
     }
   }
 
-  // An abort waits for nothing until every inlet has its command.
+  // An abort waits for nothing until every inlet has its command, and any repeat that's due.
   claim if old @step is :shut_in(_) and result is not :move(_) {
-    @positions.kicker is :closing | :shut
-      and @positions.equalizer is :closing | :shut
-      and @positions.mainline is :closing | :shut
-      and @positions.purge is :closing | :shut
+    @has_told_every_inlet() and valves.inlets.all(valve => not @is_overdue(:close(valve)))
   }
 
   // A dangerous reading aborts the run at once and by name, and no other reading does.
@@ -312,9 +331,11 @@ pub fn Run.advance(edit self, reading: Reading) -> Action {
 
   @dropouts = 0
   action = @remaining_work(reading) else :step_done
+  @is_stalled = @step is :shut_in(:aborted(_)) and action is :wait(_)
   match action {
     :move(command) => {
       @positions = @positions.after_issuing(command)
+      @overdue = @overdue.forgetting(command)
       if command is :unlock_door { @is_bypassed = false }
     }
     :wait(_) => {}
@@ -391,15 +412,21 @@ pub restricted fn Run.bypass_door_proof(edit self) fails NotAtDoor {
 }
 
 // Gives up the run. Keep advancing it until it has ended, since that's what isolates the trap.
-// If it has already been aborted or has ended, this does nothing.
+// If it has already been aborted and its latest scan waited for an inlet, this has it repeat its
+// unconfirmed commands to lock the door and close the inlets. Any other second abort does nothing.
 pub fn Run.abort(edit self, reason: AbortReason) {
-  claim if old @step is :shut_in(:aborted(_)) | :ended(_) {
+  claim if old @is_stalled {
+    identical(self, Run { ..old self, overdue: old @positions })
+  } else if old @step is :shut_in(:aborted(_)) | :ended(_) {
     identical(self, old self)
   } else {
     @step == :shut_in(:aborted(reason))
       and @positions == Positions { vent: old @positions.vent, lock: old @positions.lock }
+      and @overdue == Positions {}
   }
 
+  // Only a stalled run starts over, or a held stop button would starve the later inlets.
+  if @is_stalled { @overdue = @positions }
   if @step is :shut_in(:aborted(_)) | :ended(_) { return }
   @step = :shut_in(:aborted(reason))
 
@@ -518,10 +545,18 @@ fn Run.purge_until(self, event: Event, interlock: Action?) -> Action? {
   @move(:open(:purge), interlock) else @sign_off(event)
 }
 
+fn Run.is_overdue(self, command: Command) -> Bool {
+  @overdue.is_under_way(command) and @positions.is_under_way(command)
+}
+
+fn Run.needs(self, command: Command) -> Bool {
+  not @positions.was_issued(command) or @is_overdue(command)
+}
+
 // Every inlet gets its command before any is waited for, so one that's stuck holds no other open.
 fn Run.shut_inlets(self) -> Action? {
   for valve in valves.inlets {
-    if not @positions.was_issued(:close(valve)) { return :move(:close(valve)) }
+    if @needs(:close(valve)) { return :move(:close(valve)) }
   }
 
   none
@@ -531,7 +566,7 @@ fn Run.shut_inlets(self) -> Action? {
 // may be filling. This comes before the inlets, which are all confirmed shut while the door is
 // free. The run doesn't wait for this lock, since the trap is isolated without it.
 fn Run.relock(self, reading: Reading) -> Action? {
-  if not @is_past_vent or @positions.was_issued(:lock_door) { return none }
+  if not @is_past_vent or not @needs(:lock_door) { return none }
   stands_open = reading.door is :open and not @is_bypassed and @positions.lock is not :opening
   if stands_open { none } else { :move(:lock_door) }
 }
@@ -550,6 +585,13 @@ spec fn is_possible(pressure: Millibars?) -> Bool {
 }
 
 spec fn Run.is_aborting(self) -> Bool { @step is :shut_in(:aborted(_)) }
+
+spec fn Run.has_told_every_inlet(self) -> Bool {
+  @positions.kicker is :closing | :shut
+    and @positions.equalizer is :closing | :shut
+    and @positions.mainline is :closing | :shut
+    and @positions.purge is :closing | :shut
+}
 
 // What each step can rely on the steps before it to have done.
 spec fn Run.has_positions_for_step(self) -> Bool {

@@ -1066,3 +1066,93 @@ test "a second abort repeats a command that was lost, and keeps the first reason
   expect run.advance(pressurized) == :step_done and run.has_ended()
   expect run.stop() == :aborted(:gauge_fault)
 }
+
+// Aborts the run before each scan, as a held stop button does, and expects these commands and then
+// a wait for the first of them.
+fn Run.expect_round_with_stop_held(edit self, commands: [Command]) {
+  for command in commands {
+    @abort(:operator_stop)
+    expect @advance(pressurized) == :move(command)
+  }
+
+  @abort(:operator_stop)
+  expect @advance(pressurized) == :wait(:confirmation(:moved(commands[0])))
+}
+
+test "a run that's aborted before every scan still gives every inlet its command" {
+  var run = kicking()
+  for _ in 0..2 { run.expect_round_with_stop_held(isolation) }
+  expect run.stop() == :aborted(:operator_stop)
+}
+
+test "a command that's confirmed before its turn isn't repeated" {
+  var run = kicking()
+  run.expect_round_with_stop_held(isolation)
+  run.abort(:operator_stop)
+  expect run.accepts(:moved(:close(:kicker))) and run.accepts(:moved(:close(:mainline)))
+  run.expect_round_with_stop_held([:close(:equalizer), :close(:purge)])
+  expect run.stop() == :aborted(:operator_stop)
+}
+
+test "a second abort repeats nothing unless the latest scan waited, and then only once" {
+  var run = kicking()
+  run.abort(:pig_stuck)
+  for command in isolation { expect run.advance(pressurized) == :move(command) }
+  run.abort(:timed_out)
+  for _ in 0..2 { run.expect_to_wait_for(pressurized, :kicker) }
+
+  for _ in 0..2 { run.abort(:timed_out) }
+  for command in isolation { expect run.advance(pressurized) == :move(command) }
+  for _ in 0..2 { run.expect_to_wait_for(pressurized, :kicker) }
+  expect run.stop() == :aborted(:pig_stuck)
+}
+
+// Returns a run that was aborted at its unlocked door, and has just been aborted again with only
+// its lock and its purge valve unconfirmed.
+fn aborted_twice_at_door(take run: Run) -> Run {
+  reading = Reading { ..vented, trap: 5000 }
+  for command in lock_and_isolation { expect run.advance(reading) == :move(command) }
+  run.expect_to_wait_for(reading, :kicker)
+  for command in isolation[..3] { expect run.accepts(:moved(command)) }
+  run.abort(:timed_out)
+  run
+}
+
+// Confirms the purge valve, and expects that to end the run with its lock still unconfirmed.
+fn Run.expect_to_end_unlocked(take self, reading: Reading) {
+  expect @accepts(:moved(:close(:purge)))
+  expect @advance(reading) == :step_done and @has_ended() and @positions.lock == :closing
+  expect @stop() == :aborted(:pressure_at_door)
+}
+
+test "a second abort repeats the lock's command first, and still doesn't wait for it" {
+  is_bypassed = each(false, true)
+  door: DoorSwitch = if is_bypassed { :open } else { each(:shut, :faulty) }
+  reading = Reading { ..vented, door, trap: 5000 }
+  var run = if is_bypassed { at_open_door() } else { unlocked() }
+  if is_bypassed { expect run.accepts_bypass() }
+  run = aborted_twice_at_door(run)
+  expect run.advance(reading) == :move(:lock_door)
+  expect run.advance(reading) == :move(:close(:purge))
+  run.expect_to_wait_for(reading, :purge)
+  run.expect_to_end_unlocked(reading)
+}
+
+test "the lock's repeat is held back while the switch reads open" {
+  ajar = Reading { ..vented, door: :open, trap: 5000 }
+  var run = aborted_twice_at_door(unlocked())
+  expect run.advance(ajar) == :move(:close(:purge))
+  run.expect_to_wait_for(ajar, :purge)
+  if each(true, false) {
+    expect run.advance(Reading { ..ajar, door: :shut }) == :move(:lock_door)
+  }
+
+  run.expect_to_end_unlocked(ajar)
+}
+
+test "a lock that's confirmed before its turn isn't told again" {
+  var run = aborted_twice_at_door(unlocked())
+  expect run.accepts(:moved(:lock_door))
+  expect run.work(vented) == [:close(:purge)]
+  expect run.stop() == :aborted(:pressure_at_door)
+}

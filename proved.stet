@@ -222,7 +222,8 @@ pub fn abort_and_obey(edit run: Run, reason: AbortReason, readings: [Reading; 6]
 spec fn calls_to_end(run: Run) -> Int {
   at = run.positions
   open_inlets = [at.kicker, at.equalizer, at.mainline, at.purge].count(inlet => inlet is not :shut)
-  open_inlets + (if at.lock is :closing | :shut { 0 } else { 1 }) + 1
+  is_lock_told = at.lock is :shut or (at.lock is :closing and run.overdue.lock is not :closing)
+  open_inlets + (if is_lock_told { 0 } else { 1 }) + 1
 }
 
 // Whichever of its commands have been lost, a run that's aborted whenever it waits ends with the
@@ -232,13 +233,40 @@ pub fn abort_past_losses(edit run: Run, reason: AbortReason, scans: [(Reading, B
   claim run.has_ended() and run.positions.is_isolated()
 
   run.abort(reason)
-  for (reading, is_aborted_again) in scans {
+  for done, (reading, is_aborted_again) in scans {
+    invariant run.step is :shut_in(:aborted(_)) | :ended(_)
+    invariant not run.is_stalled or run.overdue == run.positions
+
+    // Getting past a loss takes two more calls: one to wait, and one to repeat the lock's command.
+    invariant run.has_ended()
+      or calls_to_end(run) + (if awaits_old_command(run) { 2 } else { 0 }) <= 8 - done
+
     if is_aborted_again { run.abort(reason) }
     match run.advance(reading) {
       :move(:close(valve)) => run.confirm(:moved(:close(valve))) catch _ {}
       :wait(_) => run.abort(reason)
       :move(_) | :step_done => {}
     }
+  }
+}
+
+spec fn awaits_old_command(run: Run) -> Bool {
+  (at, overdue) = (run.positions, run.overdue)
+  (at.kicker is :closing and overdue.kicker is not :closing)
+    or (at.equalizer is :closing and overdue.equalizer is not :closing)
+    or (at.mainline is :closing and overdue.mainline is not :closing)
+    or (at.purge is :closing and overdue.purge is not :closing)
+}
+
+// Once an aborted run's inlets are all confirmed shut, neither more aborts nor a lock that's never
+// confirmed keep it from ending. That takes at most a call for the lock and one to end.
+pub fn end_once_isolated(edit run: Run, reason: AbortReason, scans: [(Reading, Bool); 2]) {
+  proved require run.step is :shut_in(:aborted(_)) and run.positions.is_isolated()
+  claim run.step == (old run.step).next(run.trap) and run.has_ended()
+
+  for (reading, is_aborted_again) in scans {
+    if is_aborted_again { run.abort(reason) }
+    _ = run.advance(reading)
   }
 }
 

@@ -48,6 +48,8 @@ pub fn Positions.after_confirming(self, command: Command) -> Positions {
   @placing(command, command.target())
 }
 
+pub fn Positions.forgetting(self, command: Command) -> Positions { @placing(command, :unknown) }
+
 fn Command.travel(self) -> Position {
   if self is :open(_) | :unlock_door { :opening } else { :closing }
 }
