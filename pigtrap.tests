@@ -653,6 +653,24 @@ test "pressure before the door is first locked aborts the run, whatever the swit
   expect run.stop() == :aborted(:pressure_at_door)
 }
 
+// Returns a run in `vent`, whose trap is still at line pressure.
+fn failing_to_vent(reading: Reading) -> Run {
+  var run = Run.start(:launcher, limits)
+  expect run.work(reading) == isolation + [:open(:vent)]
+  expect run.advance(reading) == :wait(:vented)
+  run
+}
+
+test "an abort before the trap has vented locks the door first, and doesn't wait for the lock" {
+  reading = Reading { ..pressurized, door: each(:shut, :faulty) }
+  var run = if each(true, false) { failing_to_vent(reading) } else { Run.start(:launcher, limits) }
+  run.abort(:timed_out)
+  for command in lock_and_isolation { expect run.advance(reading) == :move(command) }
+  for command in isolation { expect run.accepts(:moved(command)) }
+  expect run.advance(reading) == :step_done and run.has_ended()
+  expect run.stop() == :aborted(:timed_out)
+}
+
 test "an abort during the vent leaves the lock alone" {
   ajar = Reading { ..pressurized, door: :open }
   var run = Run.start(:launcher, limits)
