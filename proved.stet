@@ -54,12 +54,9 @@ fn is_harmless(edit run: Run, edit watcher: Watcher, call: Call) -> Bool {
         return false
       }
 
-      // After the vent, no scan of an abort leaves the door free, so the last one doesn't.
-      if run.step is :purge { watcher.has_vent_ended = true }
+      // No scan of an abort leaves the door free, so the last one doesn't.
       is_aborted = not had_ended and run.step is :shut_in(:aborted(_)) | :ended(:aborted(_))
-      if is_aborted and watcher.has_vent_ended and watcher.is_door_left_free(reading) {
-        return false
-      }
+      if is_aborted and watcher.is_door_left_free(reading) { return false }
     }
     :confirm(event) => {
       run.confirm(event) catch _ { return true }
@@ -92,7 +89,6 @@ spec fn agrees(watcher: Watcher, run: Run) -> Bool {
     and watcher.is_checked_by_hand == run.is_bypassed
     and (watcher.has_switch_read_open or not run.has_seen_door_open)
     and (not run.has_ended() or at.lock is not :opening)
-    and watcher.has_vent_ended == run.is_past_vent
     and (not watcher.has_purge_begun or has_begun_purge(run))
     and (not watcher.has_refilled or is_done_with_door(run))
     and (not watcher.may_hold_air or not has_purged_air(run))

@@ -20,8 +20,6 @@ pub data Watcher {
   // Once the purge valve has been told to open, more pressure than a purge can cause is product.
   has_purge_begun: Bool = false,
   has_refilled: Bool = false,
-  // From here on, the run answers for the door, however it found it.
-  has_vent_ended: Bool = false,
   // Air comes in whenever the door is unlocked, and a trap that's found may hold some already.
   may_hold_air: Bool = true,
   is_released: Bool = false,
