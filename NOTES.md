@@ -13,7 +13,7 @@ Each holds for every job.
 5. A run can't be dropped. It ends completed or in a named abort, and either way the trap is isolated.
 6. Only the marked bypass stands in for the door switch, and a site that bans it can't build a program that calls it.
 7. The door is never unlocked once the trap has read above the purge limit since the purge valve was told to open.
-8. After the vent, an aborted run never ends without having commanded a free door locked, unless its switch reads open with no bypass.
+8. An aborted run never ends without having commanded a free door locked, unless its switch reads open with no bypass.
 9. Every run begins at `isolate`, knowing no positions. There's no public way to get one that's already under way.
 10. The trap is never opened to the line, and no run completes, unless the air purge has been confirmed since the door was unlocked, with the door locked and the purge and vent valves open.
 11. A run's job never changes. A `door_only` run never opens the trap to the line, and a `hold_for_release` run doesn't before it's released.
@@ -27,7 +27,7 @@ Each holds for every job.
 - On a dropout that it rides out, a run gives no command, stays in its step and waits for `gauges`, even if the step needs neither pressure. Only a scan with both pressures starts the count again, and a confirmation or the bypass doesn't.
 - A `faulty` switch is ridden out only on a dropout. With both pressures there, it's a door that isn't shut.
 - A trap at exactly the venting limit isn't vented, one at exactly the purge limit hasn't refilled, and one that's exactly the tolerance from the line is equalized.
-- A run that finds its door open or unlocked leaves the lock alone until `vent` has ended. From then until the door is first confirmed locked, a trap at or above the venting limit aborts the run, whatever the switch reads.
+- A run that isn't aborted gives no lock command until `vent` has ended. From then until the door is first confirmed locked, a trap at or above the venting limit aborts the run, whatever the switch reads.
 - In either purge, the valve opens only while the trap is below the venting limit. Until then the run waits for `vented`.
 - The purge limit applies again from when the door is confirmed locked in `close_door` until `purge_air` has ended, even on the scan that would have ended it. In `stand_by`, no trap pressure is too high.
 - `purge_air` doesn't wait for its gas to vent, so the vent may be shut on a trap that's at the purge limit.
@@ -43,7 +43,7 @@ Each holds for every job.
 - The bypass is refused with `NotAtDoor` unless the step is `purge` or `close_door` and the lock hasn't been commanded yet. A switch that fails after that aborts the run, unless it's on a dropout that's ridden out. A bypass used in `close_door` lasts for the rest of the run, however long it stands by.
 - An abort commands all four inlets shut again, all before it waits for any. It gives one command a scan, in a fixed order, whichever are open: kicker, equalizer, mainline, purge. While one isn't confirmed shut, the run doesn't end.
 - An abort opens nothing and leaves the vent as it is, so it may leave the trap under pressure.
-- Once the `vent` step has ended, an abort locks any door that isn't locked or being locked, even one that the run found unlocked. It holds back only on a scan where the switch reads open, with no bypass in force and no unlock under way. That command comes before the inlets', and the run doesn't wait for it. An abort in `isolate` or `vent` leaves the lock alone.
+- An abort, in any step, locks any door that isn't locked or being locked, even one that the run found unlocked. It holds back only on a scan where the switch reads open, with no bypass in force and no unlock under way. That command comes before the inlets', and the run doesn't wait for it.
 - If an aborted run's latest scan waited for an inlet, a second abort has it repeat its unconfirmed commands to lock the door and close the inlets, as README.md says. At any other time it changes nothing, and the first reason always stands. A lock's repeat that's still held back when the last inlet is confirmed doesn't keep the run from ending.
 - README.md's example aborts with `timed_out` whenever it has waited 600 scans for a move, so it gets past a lost command with nobody pressing stop. It puts no limit on its other waits.
 - An abort after the job's work is done, but before `shut_in` has ended, still ends the run as aborted.

@@ -114,7 +114,7 @@ From `vent` until `shut_in` begins, a run aborts by itself, with the first of th
 
 ## Aborts
 
-An abort commands the door locked if it's free, and then closes the kicker, equalizer, mainline and purge valves, one command a scan. The run ends once those four are confirmed shut.
+An abort, in any step, commands the door locked if it's free, and then closes the kicker, equalizer, mainline and purge valves, one command a scan. The run ends once those four are confirmed shut.
 
 **If a command may have been lost, abort again.** When an aborted run's latest scan waited for an inlet, that has it repeat its unconfirmed commands to lock the door and close the inlets. They come one a scan, in the same order, and the run then waits as before. The lock's is held back while the switch reads open with no bypass. A confirmation is still accepted meanwhile, and that command then isn't repeated. At any other time a second abort changes nothing, so it's safe to abort on every scan. The first reason always stands.
 
@@ -171,7 +171,7 @@ A pressure is *possible* if it's above -1100 millibars, and the trap *reads vent
 - Unless the trap reads vented, an unlock that isn't yet confirmed has been taken back by a command to lock, even on a dropout.
 - Unless the trap reads vented, a door that the run unlocked, and that reads shut, has had its lock commanded. The exception is a dropout that's ridden out with the trap's pressure missing.
 - Unless the trap reads vented, `advance` doesn't ask for the crew to shut or open the door, or to load or unload a pig.
-- If the run was aborted after `vent` ended, its door is locked or has had its lock commanded, unless the switch reads open with no bypass. That includes a door that the run found unlocked, and the scan that ends the run.
+- If the run was aborted, in any step, its door is locked or has had its lock commanded, unless the switch reads open with no bypass. That includes a door that the run found unlocked, and the scan that ends the run.
 - Unless the door is proven shut or bypassed, a kicker that's still opening has been told to close, even on a dropout. The other inlets go on opening through a dropout that's ridden out, and no valve is stopped because the trap and line pressures have drifted apart.
 
 **An aborted run can end with its door unlocked,** even with pressure behind it. These rules say only when the lock is commanded, and an abort doesn't wait for it to move.
@@ -185,7 +185,7 @@ The rules for every moment and every scan are proved against watcher.stet, which
 - After the vent is opened, the door isn't unlocked, the trap isn't opened to the line and the run doesn't complete until a purge has been confirmed with the purge and vent valves open.
 - A run aborts by itself in just the four cases above, on the scan that shows one, and with that reason. So with a dropout limit of 0, the first dropout aborts it with `:gauge_fault`.
 - A run never rides out more dropouts in a row than its limit. One that's ridden out waits with `:gauges`, and changes nothing but the count and whether the switch has read open. A scan with both pressures starts the count again, and only `advance` changes the count.
-- Once `vent` has ended, an abort first locks a door that isn't locked or being locked. It holds back just on a scan where the switch reads open, with no bypass in force and no unlock under way. An abort before then leaves the lock alone.
+- An abort, in any step, first locks a door that isn't locked or being locked. It holds back just on a scan where the switch reads open, with no bypass in force and no unlock under way. A run that isn't aborted gives no lock command until `vent` has ended.
 - An abort commands every inlet shut again, before it waits for anything. If the valves and the lock then move, it ends the run whatever the sensors read, and the outcome names the first abort's reason.
 - A second abort changes nothing unless the aborted run's latest scan waited for an inlet. Then each unconfirmed command to close an inlet is repeated once, before the run waits again. So is the lock's, ahead of any other, on the first scan where the switch doesn't read open or is bypassed, unless the run has ended by then.
 - Whichever commands were lost, and however often the run is aborted, it ends within eight scans if it's aborted whenever it waits and each inlet is confirmed as soon as it's next told to close. Once an aborted run's inlets are all confirmed shut, it ends within two scans, without waiting for its lock.

@@ -62,7 +62,7 @@ pub unique type Run {
   pub readonly job: Job,
   pub readonly step: Step = :isolate,
   pub readonly positions: Positions = Positions {},
-  // Whether the `vent` step has ended. From then on, the run answers for the door.
+  // Whether the `vent` step has ended. From then on, pressure at a free door aborts the run.
   pub readonly is_past_vent: Bool = false,
   // Whether the switch has read open since this run unlocked the door, and so isn't stuck at shut.
   pub readonly has_seen_door_open: Bool = false,
@@ -81,11 +81,15 @@ pub unique type Run {
   // A run takes only the steps of its own job.
   claim if @step is :stand_by { @job is not :pass_pig }
   claim if @step is :equalize | :kick { @job is not :door_only }
-  // Even an aborted run knows whether its vent had ended. Until it has, the lock is left alone.
+  // Even an aborted run knows whether its vent had ended. Until it has, only an abort moves the
+  // lock.
   claim @step is :shut_in(:aborted(_)) | :ended(:aborted(_))
     or @is_past_vent == (@step is not :isolate | :vent)
   claim every pub method { @is_past_vent == (old @is_past_vent or @step is :purge) }
-  claim @is_past_vent or @positions.lock is :unknown
+  claim @is_past_vent
+    or @positions.lock is :unknown
+    or (@step is :shut_in(:aborted(_)) | :ended(:aborted(_))
+      and @positions.lock is :closing | :shut)
   // Only the bypass sets the door switch aside.
   claim every pub method except [bypass_door_proof] {
     if @is_bypassed { old @is_bypassed }
@@ -250,8 +254,8 @@ pub fn Run.advance(edit self, reading: Reading) -> Action {
     }
   }
 
-  // After the vent, an abort locks a free door before it does anything else.
-  spec is_lock_due = old @is_past_vent and match old @positions.lock {
+  // An abort locks a free door before it does anything else.
+  spec is_lock_due = match old @positions.lock {
     :opening => true
     :unknown | :open => reading.door is :shut | :faulty or old @is_bypassed
     :closing =>
@@ -508,7 +512,8 @@ fn Run.remaining_work(self, reading: Reading) -> Action? {
   released = if @job is :hold_for_release { @sign_off(:released) } else { none }
 
   match @step {
-    :isolate | :shut_in(_) => @relock(reading) else @shut_inlets() else @wait_for_inlets()
+    :isolate => @shut_inlets() else @wait_for_inlets()
+    :shut_in(_) => @relock(reading) else @shut_inlets() else @wait_for_inlets()
     :vent => @move(:open(:vent)) else vented
     // An aborted run may have left the door open, and purge gas can suffocate the crew.
     :purge => @move(:lock_door, interlock: door_shut) else @purge_until(:purged, interlock: vented)
@@ -563,10 +568,10 @@ fn Run.shut_inlets(self) -> Action? {
 }
 
 // An abort mustn't leave an unlock to finish later, or a shut door free to be opened on a trap that
-// may be filling. This comes before the inlets, which are all confirmed shut while the door is
-// free. The run doesn't wait for this lock, since the trap is isolated without it.
+// may be full or filling. So this comes before the inlets. The run doesn't wait for this lock,
+// since the trap is isolated without it.
 fn Run.relock(self, reading: Reading) -> Action? {
-  if not @is_past_vent or not @needs(:lock_door) { return none }
+  if not @needs(:lock_door) { return none }
   stands_open = reading.door is :open and not @is_bypassed and @positions.lock is not :opening
   if stands_open { none } else { :move(:lock_door) }
 }

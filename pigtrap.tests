@@ -59,13 +59,14 @@ test "an abort keeps its first reason, and shuts every inlet" {
   var run = Run.start(:launcher, limits)
   run.abort(reason)
   run.abort(:timed_out)
-  expect run.work(pressurized) == isolation
+  expect run.work(pressurized) == lock_and_isolation
   expect run.stop() == :aborted(reason)
 }
 
 test "a stuck valve holds no other open, and keeps the run from ending" {
   var run = Run.start(:launcher, limits)
   run.abort(:valve_fault)
+  run.expect_move(pressurized, :lock_door)
   expect run.advance(pressurized) == :move(:close(:kicker))
   expect run.work(pressurized) == isolation[1..]
   expect run.advance(pressurized) == :wait(:confirmation(:moved(:close(:kicker))))
@@ -671,13 +672,11 @@ test "an abort before the trap has vented locks the door first, and doesn't wait
   expect run.stop() == :aborted(:timed_out)
 }
 
-test "an abort during the vent leaves the lock alone" {
+test "an abort before the trap has vented doesn't lock a door that reads open" {
   ajar = Reading { ..pressurized, door: :open }
-  var run = Run.start(:launcher, limits)
-  expect run.work(ajar) == isolation + [:open(:vent)]
-  expect run.advance(ajar) == :wait(:vented)
+  var run = if each(true, false) { failing_to_vent(ajar) } else { Run.start(:launcher, limits) }
   run.abort(:operator_stop)
-  expect run.work(pressurized) == isolation
+  expect run.work(ajar) == isolation
   expect run.stop() == :aborted(:operator_stop)
 }
 
@@ -930,7 +929,7 @@ test "the scans that isolate the trap aren't counted as dropouts" {
   for command in isolation { run.expect_move(lost, command) }
   expect run.advance(lost) == :step_done and run.step == :vent
   for _ in 0..2 { run.expect_to_ride_out(lost) }
-  run.expect_abort(lost, :close(:kicker), :gauge_fault)
+  run.expect_abort(lost, :lock_door, :gauge_fault)
 }
 
 test "a dropout doesn't end the vent, though the trap reads vented" {
