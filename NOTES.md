@@ -43,7 +43,7 @@ Each holds for every job.
 - The bypass is refused with `NotAtDoor` unless the step is `purge` or `close_door` and the lock hasn't been commanded yet. A switch that fails after that aborts the run, unless it's on a dropout that's ridden out. A bypass used in `close_door` lasts for the rest of the run, however long it stands by.
 - An abort commands all four inlets shut again, all before it waits for any. It gives one command a scan, in a fixed order, whichever are open: kicker, equalizer, mainline, purge. While one isn't confirmed shut, the run doesn't end.
 - An abort opens nothing and leaves the vent as it is, so it may leave the trap under pressure.
-- An abort, in any step, locks any door that isn't locked or being locked, even one that the run found unlocked. It holds back only on a scan where the switch reads open, with no bypass in force and no unlock under way. That command comes before the inlets', and the run doesn't wait for it.
+- An abort, in any step, locks any door that isn't locked or being locked, even one that the run found unlocked. It holds back only on a scan where the switch reads open, with no bypass in force and no unlock under way. That command comes before the inlets', and the run doesn't wait for it. The outcome doesn't say whether the door was confirmed locked, so a site reads `positions.lock` before it finishes the run.
 - If an aborted run's latest scan waited for an inlet, a second abort has it repeat its unconfirmed commands to lock the door and close the inlets, as README.md says. At any other time it changes nothing, and the first reason always stands. A lock's repeat that's still held back when the last inlet is confirmed doesn't keep the run from ending.
 - README.md's example aborts with `timed_out` whenever it has waited 600 scans for a move, so it gets past a lost command with nobody pressing stop. It puts no limit on its other waits.
 - An abort after the job's work is done, but before `shut_in` has ended, still ends the run as aborted.

@@ -22,6 +22,7 @@ port Station {
   // Each purge needs its own gas test, and a release counts only once the run has asked for it.
   has_happened(event: Event) -> Bool
   is_stop_pressed() -> Bool
+  warn_that_door_may_be_unlocked()
 }
 
 const limits = Limits { venting_limit: 50, equalizing_tolerance: 500, purge_limit: 2000 }
@@ -67,6 +68,7 @@ fn launch() -> Outcome {
     }
   }
 
+  if run.positions.lock is not :shut { Station.warn_that_door_may_be_unlocked() }
   run.finish()  // This is :completed or :aborted(reason).
 }
 ```
@@ -117,6 +119,8 @@ From `vent` until `shut_in` begins, a run aborts by itself, with the first of th
 An abort, in any step, commands the door locked if it's free, and then closes the kicker, equalizer, mainline and purge valves, one command a scan. The run ends once those four are confirmed shut.
 
 **If a command may have been lost, abort again.** When an aborted run's latest scan waited for an inlet, that has it repeat its unconfirmed commands to lock the door and close the inlets. They come one a scan, in the same order, and the run then waits as before. The lock's is held back while the switch reads open with no bypass. A confirmation is still accepted meanwhile, and that command then isn't repeated. At any other time a second abort changes nothing, so it's safe to abort on every scan. The first reason always stands.
+
+**An abort doesn't wait for its lock, and the outcome doesn't say whether the door was locked.** So before you `finish` a run, read `run.positions.lock`. It's `:shut` only if you've confirmed the lock. Anything else means that the door may be free, with pressure behind it, so keep the crew away. An aborted run never asks for that confirmation, but it accepts `:moved(:lock_door)` whenever that command is unconfirmed, even after it has ended. The example gives it unasked. A run that has ended repeats nothing, so if the command was lost, start a new run and abort it at once.
 
 **A run that's aborted after its door was unlocked may leave air in the trap,** since an abort doesn't purge. Product and air can ignite, so don't put that trap on line by hand. Take it through a new run, whose purges clear the air.
 
@@ -202,7 +206,7 @@ The rules for every moment and every scan are proved against watcher.stet, which
 - That the inlets' commands, and their repeats, come in the order given.
 - That a program can't be built if it drops, reuses or makes up a run, or calls a bypass that it has banned, and that its proof fails if it could `finish` a run early.
 - That `Run.start` is the only public way to get a run, and that only a run's own methods can change it. test/interface.sh checks that against the package's public interface.
-- That the example above passes its proof, and waits for each part to arrive when that part is slow. On a link from 1 to 16 scans late, it returns with every inlet shut and no opening still to come, whichever scan it's stopped on. It also does if any one scan is lost along with its command.
+- That the example above passes its proof, and waits for each part to arrive when that part is slow. On a link from 1 to 16 scans late, it returns with every inlet shut and no opening still to come, whichever scan it's stopped on. It also does if any one scan is lost along with its command. Unless it warns of the door, it leaves that locked.
 
 ## What's checked at run time
 

@@ -672,6 +672,16 @@ test "an abort before the trap has vented locks the door first, and doesn't wait
   expect run.stop() == :aborted(:timed_out)
 }
 
+test "an abort's lock can be confirmed after the run has ended, and shows in its positions" {
+  var run = failing_to_vent(pressurized)
+  run.abort(:timed_out)
+  expect run.advance(pressurized) == :move(:lock_door)
+  expect run.work(pressurized) == isolation and run.has_ended()
+  expect run.positions.lock == :closing
+  expect run.accepts(:moved(:lock_door)) and run.positions.lock == :shut
+  expect run.stop() == :aborted(:timed_out)
+}
+
 test "an abort before the trap has vented doesn't lock a door that reads open" {
   ajar = Reading { ..pressurized, door: :open }
   var run = if each(true, false) { failing_to_vent(ajar) } else { Run.start(:launcher, limits) }

@@ -26,6 +26,7 @@ DeadStation is Station {
   fn is_in_position(self, _command: Command) -> Bool { true }
   fn has_happened(self, _event: Event) -> Bool { true }
   fn is_stop_pressed(self) -> Bool { false }
+  fn warn_that_door_may_be_unlocked(self) {}
 }
 
 fn main() {
@@ -67,6 +68,7 @@ type FakeStation {
   door_shuts_at: Int = 0,
   pressure: i32 = 60_000,
   happened: List<Event> = [],
+  has_warned: Bool = false,
 }
 
 fn part_name(command: Command) -> Text {
@@ -149,14 +151,18 @@ FakeStation is Station {
   fn is_stop_pressed(self) -> Bool {
     @stop_at is some(at) and (@scan == at or (@is_stop_held and @scan > at))
   }
+
+  fn warn_that_door_may_be_unlocked(edit self) { @has_warned = true }
 }
 
-// However the example ends, the trap has to be isolated, and stay so while the link empties.
+// However the example ends, the trap has to be isolated, and stay so while the link empties. So
+// does the door have to stay locked, unless the example has warned of it.
 fn FakeStation.run_example(edit self) -> Outcome {
   outcome = with Station = edit self { launch() }
   var later = copy self
   loop {
     expect not inlets.any(valve => later.open_valves.has(valve))
+    expect later.is_locked or @has_warned
     if later.is_at_rest() { return outcome }
     later.pass_a_scan()
   }
@@ -230,6 +236,14 @@ test "whichever scan is lost with its command, the example returns with the trap
       :completed
     }
   }
+}
+
+test "the example warns of the door just when an abort's lock wasn't confirmed" {
+  is_lock_lost = each(false, true)
+  stop_at = FakeStation {}.scan_that_sends(:open(:vent))
+  var station = FakeStation { stop_at, lost_scan: if is_lock_lost { stop_at } else { none } }
+  expect station.run_example() == :aborted(:operator_stop)
+  expect station.has_warned == is_lock_lost and station.is_locked != is_lock_lost
 }
 END
 passes test --thorough
