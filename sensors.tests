@@ -28,3 +28,16 @@ test "a pressure that's missing or below any vacuum is a gauge fault" {
   expect gauges(-1100, 60_000).has_gauge_fault() and gauges(0, -25_000).has_gauge_fault()
   expect not gauges(-1099, 0).has_gauge_fault()
 }
+
+test "an impossible pressure is neither vented nor equalized" {
+  broken: Millibars = each(-25_000, -1100)
+  expect not gauges(broken, broken).is_vented(limits)
+  expect not gauges(broken, broken).is_equalized(limits)
+  expect gauges(-1099, -1099).is_vented(limits) and gauges(-1099, -1099).is_equalized(limits)
+}
+
+test "being equalized takes both gauges, and being vented only the trap's" {
+  expect not gauges(-1000, -1100).is_equalized(limits)
+  expect not gauges(-1100, -1000).is_equalized(limits)
+  expect gauges(-1000, -1100).is_vented(limits) and gauges(0, none).is_vented(limits)
+}
