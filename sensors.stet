@@ -34,6 +34,8 @@ fn is_impossible(pressure: Millibars?) -> Bool {
 }
 
 pub fn Reading.is_vented(self, limits: Limits) -> Bool {
+  claim result == (@trap is some(trap) and -1100 < trap < limits.venting_limit)
+
   @trap is some(trap) and trap < limits.venting_limit
 }
 
@@ -42,6 +44,12 @@ pub fn Reading.is_above_purge_limit(self, limits: Limits) -> Bool {
 }
 
 pub fn Reading.is_equalized(self, limits: Limits) -> Bool {
+  claim result
+    == (@trap is some(trap)
+      and @line is some(line)
+      and min(trap, line) > -1100
+      and line - limits.equalizing_tolerance <= trap <= line + limits.equalizing_tolerance)
+
   @trap is some(trap)
     and @line is some(line)
     and (Int(trap) - line).abs() <= limits.equalizing_tolerance
