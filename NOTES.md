@@ -23,6 +23,7 @@ Each holds for every job.
 
 ## Other rules
 - A pressure of -1100 millibars or less is a gauge fault, since no vacuum is that deep. That aborts the run at once, on either gauge, even if the other pressure is missing.
+- A reading isn't vented if the trap's pressure is impossible or missing, whatever the line's is. It isn't equalized if either is.
 - If one reading shows several dangers, the abort names a gauge fault first, then pressure at the door or a refilled trap, and then a door that isn't shut. A dropout within the limit isn't a gauge fault, so the sensors that still work name the reason.
 - On a dropout that it rides out, a run gives no command, stays in its step and waits for `gauges`, even if the step needs neither pressure. Only a scan with both pressures starts the count again, and a confirmation or the bypass doesn't.
 - A `faulty` switch is ridden out only on a dropout. With both pressures there, it's a door that isn't shut.

@@ -156,6 +156,8 @@ These hold within one run, for any job, any limits, any readings and any order o
 
 A pressure is *possible* if it's above -1100 millibars, and the trap *reads vented* if its pressure is possible and below the venting limit. The *valves to the line* are the kicker, the equalizer and the mainline valve. Those and the purge valve are the *inlets*.
 
+**Of any reading,** `reading.is_vented(limits)` is true just when the trap reads vented. `reading.is_equalized(limits)` is true just when both pressures are possible, and the trap is within the tolerance of the line.
+
 **When a command is issued,** going by that scan's reading:
 - It's one that the table above gives for the current step, or an abort's lock of the door. `Step.allows` lists just those. Only an abort repeats a command that's under way or done.
 - The door is unlocked only when the trap reads vented, the vent is open and the trap is isolated.

@@ -36,7 +36,7 @@ fn is_impossible(pressure: Millibars?) -> Bool {
 pub fn Reading.is_vented(self, limits: Limits) -> Bool {
   claim result == (@trap is some(trap) and -1100 < trap < limits.venting_limit)
 
-  @trap is some(trap) and trap < limits.venting_limit
+  @trap is some(trap) and not is_impossible(trap) and trap < limits.venting_limit
 }
 
 pub fn Reading.is_above_purge_limit(self, limits: Limits) -> Bool {
@@ -52,5 +52,6 @@ pub fn Reading.is_equalized(self, limits: Limits) -> Bool {
 
   @trap is some(trap)
     and @line is some(line)
+    and not @has_impossible_pressure()
     and (Int(trap) - line).abs() <= limits.equalizing_tolerance
 }
