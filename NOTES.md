@@ -10,7 +10,7 @@ Each holds for every job.
 2. The kicker never opens unless the trap is within the equalizing tolerance of the line, and the door is proven shut or the bypass was used.
 3. Nothing is let into a trap whose door is unlocked, and the line is never opened to the vent.
 4. Every command is one that the current step allows, and purge is never skipped after a vent.
-5. A run can't be dropped. It ends completed or in a named abort, and either way the trap is isolated.
+5. A run can't be dropped. It ends completed or in a named abort, and either way the trap is isolated. Only a panic in the site's program, or that program's being killed or losing power, loses a run. That leaves the valves as they were, and README.md says what the site should do then.
 6. Only the marked bypass stands in for the door switch, and a site that bans it can't build a program that calls it.
 7. The door is never unlocked once the trap has read above the purge limit since the purge valve was told to open.
 8. An aborted run never ends without having commanded a free door locked, unless its switch reads open with no bypass.

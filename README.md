@@ -81,6 +81,7 @@ fn launch() -> Outcome {
 - **So your control system has to know which commands have reached each part,** and that none overtakes another. In the example, each part reports the number of its last command. If yours can't, you need a sure limit on how long a command can take, and have to let that pass before you look at the part.
 - **The package has no clock.** If a wait lasts too long, call `abort` with `:timed_out`, `:valve_fault`, `:lock_fault` or `:pig_stuck`. A wait for `:released` may rightly last any time.
 - **After an abort, keep advancing,** since that's what shuts the valves. A program that drops a run doesn't compile, and one that could `finish` it before it has ended can't be released.
+- **A panic or a power cut still loses the run,** and leaves the valves as they were. [Plan for that.](#a-lost-run)
 
 ## Jobs and steps
 
@@ -123,6 +124,17 @@ An abort, in any step, commands the door locked if it's free, and then closes th
 **An abort doesn't wait for its lock, and the outcome doesn't say whether the door was locked.** So before you `finish` a run, read `run.positions.lock`. It's `:shut` only if you've confirmed the lock. Anything else means that the door may be free, with pressure behind it, so keep the crew away. An aborted run never asks for that confirmation, but it accepts `:moved(:lock_door)` whenever that command is unconfirmed, even after it has ended. The example gives it unasked. A run that has ended repeats nothing, so if the command was lost, start a new run and abort it at once.
 
 **A run that's aborted after its door was unlocked may leave air in the trap,** since an abort doesn't purge. Product and air can ignite, so don't put that trap on line by hand. Take it through a new run, whose purges clear the air.
+
+## A lost run
+
+A run lives only in your program's memory. If the program panics partway through one, even if it catches the panic and goes on, or if it's killed or loses power, the run is gone with no abort and no outcome. The package can't prevent that. Nothing watches the trap, and the valves and the lock stay as they were, except that commands already sent may still arrive. So the kicker may be open, or the door unlocked.
+
+After a caught panic, and whenever your program starts without knowing that its last run ended:
+1. Raise an alarm, and keep the crew away from the door.
+2. Start a new run, `abort` it at once, and advance it until it has ended. That commands the door locked unless it reads open, and shuts every inlet. Confirm only the new run's commands, and [check its lock](#aborts).
+3. Take the trap through a whole new run before it's opened or put on line, since it may hold pressure, product or air, and its pig may be anywhere.
+
+Until your program is back, only the site's own equipment can make the trap safe, such as a watchdog and inlets that shut when they lose power.
 
 ## Dropouts
 
@@ -209,6 +221,7 @@ The rules for every moment and every scan are proved against watcher.stet, which
 - That a program can't be built if it drops, reuses or makes up a run, or calls a bypass that it has banned, and that its proof fails if it could `finish` a run early.
 - That `Run.start` is the only public way to get a run, and that only a run's own methods can change it. test/interface.sh checks that against the package's public interface.
 - That the example above passes its proof, and waits for each part to arrive when that part is slow. On a link from 1 to 16 scans late, it returns with every inlet shut and no opening still to come, whichever scan it's stopped on. It also does if any one scan is lost along with its command. Unless it warns of the door, it leaves that locked.
+- That after a run is lost on any scan, a new one that's aborted at once isolates the trap, with the lost run's commands still on the link.
 
 ## What's checked at run time
 

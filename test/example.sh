@@ -245,5 +245,19 @@ test "the example warns of the door just when an abort's lock wasn't confirmed" 
   expect station.run_example() == :aborted(:operator_stop)
   expect station.has_warned == is_lock_lost and station.is_locked != is_lock_lost
 }
+
+test "after a run is lost on any scan, a new one that's aborted at once isolates the trap" {
+  set_time_limit(120s)
+  link_delay = each(1, 15)
+  var undisturbed = FakeStation { link_delay }
+  expect undisturbed.run_example() == :completed
+  for lost_at in 1..=undisturbed.scan {
+    // All that's left of the lost run is the commands that it had sent.
+    sent = undisturbed.sent.filter(sent => sent.scan <= lost_at)
+    var station = FakeStation { link_delay, sent, stop_at: lost_at + 1 }
+    for _ in 0..lost_at { station.pass_a_scan() }
+    expect station.run_example() == :aborted(:operator_stop)
+  }
+}
 END
 passes test --thorough
