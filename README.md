@@ -121,7 +121,7 @@ An abort, in any step, commands the door locked if it's free, and then closes th
 
 **If a command may have been lost, abort again.** When an aborted run's latest scan waited for an inlet, that has it repeat its unconfirmed commands to lock the door and close the inlets. They come one a scan, in the same order, and the run then waits as before. The lock's is held back while the switch reads open with no bypass. A confirmation is still accepted meanwhile, and that command then isn't repeated. At any other time a second abort changes nothing, so it's safe to abort on every scan. The first reason always stands.
 
-**An abort doesn't wait for its lock, and the outcome doesn't say whether the door was locked.** So before you `finish` a run, read `run.positions.lock`. It's `:shut` only if you've confirmed the lock. Anything else means that the door may be free, with pressure behind it, so keep the crew away. An aborted run never asks for that confirmation, but it accepts `:moved(:lock_door)` whenever that command is unconfirmed, even after it has ended. The example gives it unasked. A run that has ended repeats nothing, so if the command was lost, start a new run and abort it at once.
+**An abort doesn't wait for its lock, and the outcome doesn't say whether the door was locked.** So before you `finish` a run, read `run.positions.lock`. It's `:shut` only if you've confirmed the lock, and the run hasn't unlocked it since. Anything else means that the door may be free, with pressure behind it, so keep the crew away. An aborted run never asks for that confirmation, but it accepts `:moved(:lock_door)` whenever that command is unconfirmed, even after it has ended. The example gives it unasked. A run that has ended repeats nothing, so if the command was lost, start a new run and abort it at once.
 
 **A run that's aborted after its door was unlocked may leave air in the trap,** since an abort doesn't purge. Product and air can ignite, so don't put that trap on line by hand. Take it through a new run, whose purges clear the air.
 
@@ -192,7 +192,7 @@ A pressure is *possible* if it's above -1100 millibars, and the trap *reads vent
 - If the run was aborted, in any step, its door is locked or has had its lock commanded, unless the switch reads open with no bypass. That includes a door that the run found unlocked, and the scan that ends the run.
 - Unless the door is proven shut or bypassed, a kicker that's still opening has been told to close, even on a dropout. The other inlets go on opening through a dropout that's ridden out, and no valve is stopped because the trap and line pressures have drifted apart.
 
-**An aborted run can end with its door unlocked,** even with pressure behind it. These rules say only when the lock is commanded, and an abort doesn't wait for it to move.
+**An aborted run can end with its door unlocked,** even with pressure behind it. These rules say only when the lock is commanded, and an abort doesn't wait for it to move. [Aborts](#aborts) says how to tell whether it has.
 
 The rules for every moment and every scan are proved against watcher.stet, which keeps its own record of the commands and confirmations. Unless they say so, they don't cover a valve that the run found open, or a door that it found unlocked, until the run has shut or locked it.
 
@@ -234,7 +234,7 @@ The rules for every moment and every scan are proved against watcher.stet, which
 - **A leak into a trap that's standing by isn't seen.** A held trap may be at line pressure before it's released, and so may one that a `:door_only` run has left.
 - **What a lost sensor would have shown during a dropout isn't seen.** A refill or an open door is noticed only if it's still there when the sensor comes back. Until then, a door that's confirmed unlocked stays unlocked, and valves that are open stay open.
 - **The first purge believes a switch that reads shut, though it isn't yet proved.** If the switch is stuck at "shut" with the door open, purge gas reaches the crew.
-- **An abort may throw the bolt of an open door whose switch is dead.** If the bolt keeps the door from shutting, it has to be drawn by hand before the next run can purge.
+- **An abort may throw the bolt of an open door whose switch is dead,** or of one that the crew opens before its unlock is confirmed. If the bolt keeps the door from shutting, it has to be drawn by hand before the next run can purge.
 - **The site answers for sensible limits, and for one run at a time on a trap.** A venting limit above line pressure lets the door unlock on a full trap, and a purge limit that high hides every refill. A large dropout limit leaves the trap unwatched for that many scans. With two runs at once, one can open the kicker while the other has the door unlocked.
 
 The package believes what it's told. It can't detect a gauge that's stuck at a plausible pressure, two that both fail high, a false confirmation, or a switch that sticks at "shut" after reading open. It doesn't replace a trap's mechanical door interlock.

@@ -1,5 +1,7 @@
 # Reviews
 
+The owner has since answered all sixteen questions below. The bug is fixed, and so are 9, 10, 13 and the third case of 1. The rest stand as built, and NOTES.md has the rules.
+
 ## 2027-01-07, at 045abef: no bug found
 
 ### What was tried
