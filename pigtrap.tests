@@ -86,6 +86,15 @@ test "a move can be confirmed only once, and only after its command" {
   _ = run.stop()
 }
 
+test "a refusal says what the run isn't waiting for" {
+  var run = Run.start(:launcher, limits), refusals = List<Text>()
+  run.confirm(:purged) catch e { refusals.push("{e}") }
+  run.bypass_door_proof() catch e { refusals.push("{e}") }
+  expect refusals
+    == ["the run isn't waiting for purged", "the run isn't waiting for the door to be shut"]
+  _ = run.stop()
+}
+
 // Returns a run whose purge gas is flowing.
 fn purging(trap: Trap = :launcher, job: Job = :pass_pig) -> Run {
   var run = Run.start(trap, limits, job)
@@ -163,6 +172,21 @@ test "a trap at exactly the purge limit is left to vent, and then unlocked" {
   var run = purged(each(Trap.all))
   expect run.advance(full_of_purge_gas) == :wait(:vented)
   expect run.advance(Reading { ..vented, trap: 10 }) == :move(:unlock_door)
+  _ = run.stop()
+}
+
+test "a purge limit that equals the venting limit leaves one pressure at which the run waits" {
+  var run = Run.start(:launcher, Limits { ..limits, purge_limit: 50 })
+  _ = run.work(vented)
+  expect run.accepts(:purged)
+  run.expect_move(vented, :close(:purge))
+  expect run.advance(vented) == :step_done and run.step == :load
+  if each(true, false) {
+    return run.expect_abort(Reading { ..vented, trap: 51 }, :close(:kicker), :trap_refilled)
+  }
+
+  expect run.advance(Reading { ..vented, trap: 50 }) == :wait(:vented)
+  expect run.advance(Reading { ..vented, trap: 49 }) == :move(:unlock_door)
   _ = run.stop()
 }
 
@@ -415,6 +439,27 @@ test "the pressures are compared again just before the kicker opens" {
   expect run.advance(Reading { ..pressurized, line: 60_501 }) == :wait(:equalized)
   expect run.advance(pressurized) == :move(:open(:kicker))
   _ = run.stop()
+}
+
+test "a kicker that has been told to open goes on opening though the pressures part" {
+  var run = equalizing()
+  run.start_kicker()
+  for _ in 0..3 {
+    expect run.advance(vented) == :wait(:confirmation(:moved(:open(:kicker))))
+  }
+
+  expect run.accepts(:moved(:open(:kicker)))
+  expect run.advance(vented) == :move(:close(:equalizer))
+  expect run.stop() == :aborted(:operator_stop)
+}
+
+test "once the kick has ended, a run completes though its switch reads open" {
+  ajar = Reading { ..pressurized, door: :open }
+  var run = kicking()
+  expect run.accepts(:pig_launched)
+  expect run.advance(pressurized) == :step_done
+  expect run.work(ajar) == [:close(:kicker), :close(:mainline)] and run.has_ended()
+  expect run.stop() == :completed
 }
 
 test "each move from the lock to the kick is confirmed before the next is issued" {
@@ -711,6 +756,15 @@ test "an abort after the pig has passed shuts every inlet again, and the run isn
   expect run.stop() == :aborted(:timed_out)
 }
 
+test "an aborted run still shows whether its vent had ended" {
+  is_in_purge = each(true, false)
+  var run = if is_in_purge { purging() } else { Run.start(:launcher, limits) }
+  run.abort(:timed_out)
+  _ = run.work(vented)
+  expect run.has_ended() and run.is_past_vent == is_in_purge
+  _ = run.stop()
+}
+
 test "a run that has ended issues nothing more, and keeps its outcome" (reading: Reading) {
   var run = unlocked()
   run.abort(:lock_fault)
@@ -962,6 +1016,19 @@ test "a pig's signal is accepted during a dropout, and the run goes on to comple
   expect run.stop() == :completed
 }
 
+test "an equalizer goes on opening through a dropout, and can be confirmed during it" {
+  var run = patient(full_of_air())
+  run.purge_air()
+  expect run.advance(vented) == :step_done
+  run.expect_move(vented, :close(:vent))
+  expect run.advance(vented) == :move(:open(:equalizer))
+  run.expect_to_ride_out(lost)
+  expect run.accepts(:moved(:open(:equalizer)))
+  run.expect_to_ride_out(lost)
+  expect run.advance(pressurized) == :step_done and run.step == :kick
+  _ = run.stop()
+}
+
 test "a dropout holds back the purge valve until the next full scan" {
   var run = patient(full_of_air())
   run.expect_to_ride_out(each(no_line, Reading { ..vented, trap: none }, lost))
@@ -1182,4 +1249,59 @@ test "a lock that's confirmed before its turn isn't told again" {
   expect run.accepts(:moved(:lock_door))
   expect run.work(vented) == [:close(:purge)]
   expect run.stop() == :aborted(:pressure_at_door)
+}
+
+test "a second abort doesn't repeat the vent's command, which can be confirmed after the end" {
+  var run = closing_vent(:launcher, :door_only)
+  for _ in 0..2 {
+    run.abort(:timed_out)
+    for command in isolation { expect run.advance(pressurized) == :move(command) }
+    run.expect_to_wait_for(pressurized, :kicker)
+  }
+
+  for command in isolation { expect run.accepts(:moved(command)) }
+  expect run.advance(pressurized) == :step_done and run.has_ended()
+  expect run.accepts(:moved(:close(:vent)))
+  expect run.stop() == :aborted(:timed_out)
+}
+
+test "a second abort repeats nothing after a scan that locked the door late" {
+  ajar = Reading { ..pressurized, door: :open }
+  var run = failing_to_vent(ajar)
+  run.abort(:timed_out)
+  for command in isolation { expect run.advance(ajar) == :move(command) }
+  run.expect_to_wait_for(ajar, :kicker)
+  expect run.advance(pressurized) == :move(:lock_door)
+  run.abort(:operator_stop)
+  run.expect_to_wait_for(pressurized, :kicker)
+
+  for command in isolation { expect run.accepts(:moved(command)) }
+  expect run.advance(pressurized) == :step_done and run.step == :ended(:aborted(:timed_out))
+  run.abort(:operator_stop)
+  expect run.advance(pressurized) == :step_done and run.positions.lock == :closing
+  expect run.stop() == :aborted(:timed_out)
+}
+
+test "a site can read whether a run is stalled, and which commands it has yet to repeat" {
+  inlets_closing = Positions {
+    kicker: :closing,
+    equalizer: :closing,
+    mainline: :closing,
+    purge: :closing,
+  }
+
+  var run = Run.start(:launcher, limits)
+  run.abort(:timed_out)
+  for command in lock_and_isolation {
+    expect run.advance(pressurized) == :move(command) and not run.is_stalled
+  }
+
+  run.expect_to_wait_for(pressurized, :kicker)
+  expect run.is_stalled
+  run.abort(:timed_out)
+  expect run.overdue == Positions { ..inlets_closing, lock: :closing }
+  expect run.advance(pressurized) == :move(:lock_door)
+  expect not run.is_stalled and run.overdue == inlets_closing
+  expect run.work(pressurized) == isolation and run.has_ended() and not run.is_past_vent
+  expect run.stop() == :aborted(:timed_out)
 }
