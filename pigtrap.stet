@@ -6,6 +6,8 @@ import ./sensors
 import ./steps
 import ./valves
 
+part scan_claims
+
 must not panic
 must terminate
 
@@ -83,13 +85,11 @@ pub unique type Run {
   claim if @step is :equalize | :kick { @job is not :door_only }
   // Even an aborted run knows whether its vent had ended. Until it has, only an abort moves the
   // lock.
-  claim @step is :shut_in(:aborted(_)) | :ended(:aborted(_))
-    or @is_past_vent == (@step is not :isolate | :vent)
+  claim @was_aborted() or @is_past_vent == (@step is not :isolate | :vent)
   claim every pub method { @is_past_vent == (old @is_past_vent or @step is :purge) }
   claim @is_past_vent
     or @positions.lock is :unknown
-    or (@step is :shut_in(:aborted(_)) | :ended(:aborted(_))
-      and @positions.lock is :closing | :shut)
+    or (@was_aborted() and @positions.lock is :closing | :shut)
   // Only the bypass sets the door switch aside.
   claim every pub method except [bypass_door_proof] {
     if @is_bypassed { old @is_bypassed }
@@ -117,8 +117,8 @@ pub unique type Run {
   claim 0 <= @dropouts <= @limits.dropout_limit
   claim every pub method except [advance] { @dropouts == old @dropouts }
   // Only a scan stalls a run, and only aborting a stalled run has it repeat a command.
-  claim @step is :shut_in(:aborted(_)) or not @is_stalled
-  claim @step is :shut_in(:aborted(_)) | :ended(:aborted(_)) or @overdue == Positions {}
+  claim @is_aborting() or not @is_stalled
+  claim @was_aborted() or @overdue == Positions {}
   claim every pub method except [advance] { @is_stalled == old @is_stalled }
   claim every pub method except [advance, abort] { @overdue == old @overdue }
   // No repeat gets ahead of an inlet's first command.
@@ -142,188 +142,32 @@ pub fn Run.start(trap: Trap, limits: Limits, job: Job = :pass_pig) -> Run {
 // Takes a fresh reading, and says what to do next. Call it on every scan, even while the run is
 // waiting, since this is also where a dangerous reading aborts the run.
 pub fn Run.advance(edit self, reading: Reading) -> Action {
-  spec is_working = old @step is not :isolate | :shut_in(_) | :ended(_)
-  spec is_dropout = is_working and (reading.trap is none or reading.line is none)
+  // Steps come in order, end only when their work is done, and give only the commands they allow.
+  claim follows_its_steps(old self, reading, result, self)
 
-  // Every command is allowed from the current step, and the only shortcut is an abort.
-  claim if result is :move(command) { @step.allows(command) }
-  claim if result is :step_done {
-    @step == (old @step).next(@trap, @job)
-  } else {
-    @step == old @step or (is_working and @is_aborting())
-  }
+  // The door unlocks only on a vented trap, and the kicker opens only on an equalized one.
+  claim opens_only_when_safe(reading, result, self)
 
-  // A step's work is signed off before the step ends, and that doesn't carry over to the next.
-  claim if result is :step_done {
-    not @is_signed_off
-      and (old @is_signed_off or old @step is not :purge | :load | :unload | :purge_air | :kick)
-      and (old @is_signed_off or old @step is not :stand_by or @job is not :hold_for_release)
-  }
-
-  // Venting and equalizing end only on a reading that shows it.
-  claim if result is :step_done and old @step is :vent {
-    reading.trap is some(trap) and trap < @limits.venting_limit
-  }
-
-  claim if result is :step_done and old @step is :equalize {
-    reading.trap is some(trap)
-      and reading.line is some(line)
-      and line - @limits.equalizing_tolerance <= trap <= line + @limits.equalizing_tolerance
-  }
-
-  // The door unlocks only on a vented trap, and then needs to be proved shut afresh.
-  claim if result is :move(:unlock_door) {
-    reading.trap is some(trap)
-      and -1100 < trap < @limits.venting_limit
-      and @positions.vent is :open
-      and @positions.is_isolated()
-      and not @is_bypassed
-      and not @has_seen_door_open
-  }
-
-  // Purge gas is let only into a vented trap, or the product could flow back up its line.
-  claim if result is :move(:open(:purge)) {
-    reading.trap is some(trap) and -1100 < trap < @limits.venting_limit and @positions.vent is :open
-  }
-
-  // The kicker opens only on an equalized trap whose door is proven shut, unless that's bypassed.
-  claim if result is :move(:open(:kicker | :mainline)) {
-    reading.trap is some(trap)
-      and reading.line is some(line)
-      and is_possible(trap)
-      and is_possible(line)
-      and line - @limits.equalizing_tolerance <= trap <= line + @limits.equalizing_tolerance
-  }
-
-  claim if result is :move(:open(:kicker | :mainline | :equalizer)) {
-    @is_bypassed or (reading.door is :shut and @has_seen_door_open)
-  }
-
-  // The switch counts as having read open from the unlock's command, and not its confirmation.
-  spec opens_now = reading.door is :open and old @positions.lock is :opening | :open
-  claim @has_seen_door_open == (old @has_seen_door_open or opens_now)
-
-  // Nothing is let in behind an unlocked door, and the line is never opened to the vent.
-  claim if result is :move(:open(valve)) and valve is not :vent {
-    @positions.lock is :shut and (@is_bypassed or reading.door is :shut)
-  }
-
-  claim if result is :move(:open(:kicker | :mainline | :equalizer)) { @positions.vent is :shut }
-  claim if result is :move(:open(:vent)) { @positions.is_isolated() }
-
-  // The pig is never driven against a mainline valve that isn't fully open.
-  claim if result is :move(:open(:kicker)) { @positions.mainline is :open }
+  // An inlet opens only behind a locked door, and the line only if that's proven shut or bypassed.
+  claim keeps_door_proof(old self, reading, result, self)
 
   // A run waits only for something that's really missing, and that it would accept.
-  claim if result is :wait(condition) {
-    match condition {
-      :vented => @step is :vent | :purge | :load | :unload | :purge_air
-        and reading.trap is some(trap)
-        and trap >= @limits.venting_limit
-      :equalized => @step is :equalize | :kick
-        and reading.trap is some(trap)
-        and reading.line is some(line)
-        and (trap < line - @limits.equalizing_tolerance
-          or trap > line + @limits.equalizing_tolerance)
-      :door_shut => @step is :purge | :close_door and not @is_bypassed and reading.door is not :shut
-      :door_opened => @step is :close_door and not @is_bypassed and not @has_seen_door_open
-      :confirmation(event) => @awaits(event)
-      :gauges => is_dropout
-    }
-  }
+  claim waits_with_cause(old self, reading, result, self)
 
-  // A command isn't repeated, except by an abort. One that's overdue stays so until its one repeat.
-  claim if result is :move(command) and @step == old @step {
-    not (old @positions).is_done(command)
-      and (not (old @positions).is_under_way(command) or (old @overdue).is_under_way(command))
-  }
-
-  claim every command: Command {
-    if command is :close(_) | :lock_door {
-      @is_overdue(command) == ((old self).is_overdue(command) and result != :move(command))
-    }
-  }
-
-  claim @is_stalled == (@is_aborting() and result is :wait(_))
-
-  // A move is under way only if it was issued.
-  claim if result is :move(command) { @positions.is_under_way(command) }
-  claim every command: Command {
-    if @positions.is_under_way(command) {
-      result == :move(command) or (old @positions).is_under_way(command)
-    }
-  }
-
-  // An abort locks a free door before it does anything else.
-  spec is_lock_due = match old @positions.lock {
-    :opening => true
-    :unknown | :open => reading.door is :shut | :faulty or old @is_bypassed
-    :closing =>
-      old @overdue.lock is :closing and (reading.door is :shut | :faulty or old @is_bypassed)
-    :shut => false
-  }
-
-  claim if @step is :shut_in(_) or old @step is :shut_in(_) {
-    (result is :move(:lock_door)) == is_lock_due
-  }
-
-  // An automatic abort begins on the same scan, and trusts no inlet to be shut.
-  claim if is_working and @is_aborting() {
-    forgotten = Positions { vent: old @positions.vent, lock: old @positions.lock }
-    if is_lock_due {
-      @positions == Positions { ..forgotten, lock: :closing }
-    } else {
-      result is :move(:close(:kicker)) and @positions == Positions { ..forgotten, kicker: :closing }
-    }
-  }
-
-  // An abort waits for nothing until every inlet has its command, and any repeat that's due.
-  claim if old @step is :shut_in(_) and result is not :move(_) {
-    @has_told_every_inlet() and valves.inlets.all(valve => not @is_overdue(:close(valve)))
-  }
+  // A move is under way from when it's issued, and no sooner.
+  claim records_its_moves(old self, result, self)
 
   // A dangerous reading aborts the run at once and by name, and no other reading does.
-  spec is_between_purge_and_unlock = (old @step is :purge
-      and (old @positions.purge is :opening | :open or old @is_signed_off))
-    or (old @step is :load | :unload and old @positions.lock is :shut)
-
-  spec is_air_locked_in =
-    old @step is :purge_air or (old @step is :close_door and old @positions.lock is :shut)
-
-  spec hides_a_move = (old @positions.lock is :opening and reading.trap is none)
-    or (old @positions.kicker is :opening and reading.door is :faulty and not old @is_bypassed)
-
-  claim if is_working {
-    if (reading.trap is not none and not is_possible(reading.trap))
-        or (reading.line is not none and not is_possible(reading.line))
-        or (is_dropout and (old @dropouts == @limits.dropout_limit or hides_a_move)) {
-      @step is :shut_in(:aborted(:gauge_fault))
-    } else if old @step is not :vent
-        and old @positions.lock is not :shut
-        and reading.trap is some(trap)
-        and trap >= @limits.venting_limit {
-      @step is :shut_in(:aborted(:pressure_at_door))
-    } else if (is_between_purge_and_unlock or is_air_locked_in)
-        and reading.trap is some(trap)
-        and trap > @limits.purge_limit {
-      @step is :shut_in(:aborted(:trap_refilled))
-    } else if old @positions.lock is :closing | :shut
-        and (reading.door is :open or (reading.door is :faulty and not is_dropout))
-        and not old @is_bypassed {
-      @step is :shut_in(:aborted(:door_not_shut))
-    } else {
-      not @is_aborting()
-    }
-  }
+  claim aborts_just_on_danger(old self, reading, self)
 
   // A dropout that doesn't abort the run leaves it where it was. Any other scan ends the count.
-  claim if is_dropout and not @is_aborting() {
-    counted = Run { ..old self, dropouts: old @dropouts + 1 }
-    result is :wait(:gauges)
-      and identical(self, Run { ..counted, has_seen_door_open: @has_seen_door_open })
-  } else {
-    @dropouts == 0
-  }
+  claim counts_dropouts(old self, reading, result, self)
+
+  // An abort locks a free door first, and tells every inlet to close before it waits.
+  claim shuts_in_promptly(old self, reading, result, self)
+
+  // A command is repeated only by an abort, and one that's overdue stays so until its one repeat.
+  claim repeats_only_overdue(old self, result, self)
 
   if reading.door is :open and @positions.was_issued(:unlock_door) { @has_seen_door_open = true }
   if @hazard(reading) is some(reason) { @abort(reason) }
@@ -584,12 +428,9 @@ fn Run.wait_for_inlets(self) -> Action? {
   none
 }
 
-// The claims have their own test of a gauge, so that a slip in the code's can't change them too.
-spec fn is_possible(pressure: Millibars?) -> Bool {
-  pressure is some(millibars) and millibars > -1100
-}
-
 spec fn Run.is_aborting(self) -> Bool { @step is :shut_in(:aborted(_)) }
+
+spec fn Run.was_aborted(self) -> Bool { @step is :shut_in(:aborted(_)) | :ended(:aborted(_)) }
 
 spec fn Run.has_told_every_inlet(self) -> Bool {
   @positions.kicker is :closing | :shut
