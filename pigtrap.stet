@@ -6,7 +6,7 @@ import ./sensors
 import ./steps
 import ./valves
 
-part scan_claims
+part aborts, scan_claims
 
 must not panic
 must terminate
@@ -64,7 +64,8 @@ pub unique type Run {
   pub readonly job: Job,
   pub readonly step: Step = :isolate,
   pub readonly positions: Positions = Positions {},
-  // Whether the `vent` step has ended. From then on, pressure at a free door aborts the run.
+  // Whether the `vent` step has ended, which `step` no longer shows once the run is aborted. It's
+  // kept for importers, and the run decides nothing by it.
   pub readonly is_past_vent: Bool = false,
   // Whether the switch has read open since this run unlocked the door, and so isn't stuck at shut.
   pub readonly has_seen_door_open: Bool = false,
@@ -74,9 +75,11 @@ pub unique type Run {
   pub readonly is_signed_off: Bool = false,
   // How many dropouts in a row the run has ridden out, up to the latest scan.
   pub readonly dropouts: Int = 0,
-  // Whether the run has been aborted, and its latest scan waited for an inlet.
+  // Whether the run has been aborted, and its latest scan waited for an inlet. Only then does
+  // another abort have it repeat its commands.
   pub readonly is_stalled: Bool = false,
-  // The positions when a stalled run was last aborted again, less each move that it has repeated.
+  // The positions when a stalled run was last aborted again. Repeating a part's command sets it to
+  // `unknown` here, so `unknown` means only that there's nothing to repeat.
   pub readonly overdue: Positions = Positions {},
 } must finish
   claim @has_positions_for_step()
@@ -179,11 +182,10 @@ pub fn Run.advance(edit self, reading: Reading) -> Action {
 
   @dropouts = 0
   action = @remaining_work(reading) else :step_done
-  @is_stalled = @step is :shut_in(:aborted(_)) and action is :wait(_)
+  if @step is :shut_in(:aborted(_)) { @track_repeats(action) }
   match action {
     :move(command) => {
       @positions = @positions.after_issuing(command)
-      @overdue = @overdue.forgetting(command)
       if command is :unlock_door { @is_bypassed = false }
     }
     :wait(_) => {}
@@ -259,29 +261,6 @@ pub restricted fn Run.bypass_door_proof(edit self) fails NotAtDoor {
   @is_bypassed = true
 }
 
-// Gives up the run. Keep advancing it until it has ended, since that's what isolates the trap.
-// If it has already been aborted and its latest scan waited for an inlet, this has it repeat its
-// unconfirmed commands to lock the door and close the inlets. Any other second abort does nothing.
-pub fn Run.abort(edit self, reason: AbortReason) {
-  claim if old @is_stalled {
-    identical(self, Run { ..old self, overdue: old @positions })
-  } else if old @step is :shut_in(:aborted(_)) | :ended(_) {
-    identical(self, old self)
-  } else {
-    @step == :shut_in(:aborted(reason))
-      and @positions == Positions { vent: old @positions.vent, lock: old @positions.lock }
-      and @overdue == Positions {}
-  }
-
-  // Only a stalled run starts over, or a held stop button would starve the later inlets.
-  if @is_stalled { @overdue = @positions }
-  if @step is :shut_in(:aborted(_)) | :ended(_) { return }
-  @step = :shut_in(:aborted(reason))
-
-  // Something has gone wrong, so even an inlet that was confirmed shut is shut again.
-  @positions = Positions { vent: @positions.vent, lock: @positions.lock }
-}
-
 pub fn Run.has_ended(self) -> Bool { @step is :ended(_) }
 
 // This is the only way to be rid of a run.
@@ -307,7 +286,7 @@ fn Run.hazard(self, reading: Reading) -> AbortReason? {
   if not @heeds_sensors() { return none }
   if reading.has_gauge_fault() and not @can_ride_out(reading) { return :gauge_fault }
 
-  is_door_free = @is_past_vent and not @positions.is_done(:lock_door)
+  is_door_free = @step is not :vent and not @positions.is_done(:lock_door)
   shows_pressure = reading.trap is not none and not reading.is_vented(@limits)
   if is_door_free and shows_pressure { return :pressure_at_door }
   if @must_hold_no_product() and reading.is_above_purge_limit(@limits) { return :trap_refilled }
@@ -356,8 +335,8 @@ fn Run.remaining_work(self, reading: Reading) -> Action? {
   released = if @job is :hold_for_release { @sign_off(:released) } else { none }
 
   match @step {
-    :isolate => @shut_inlets() else @wait_for_inlets()
-    :shut_in(_) => @relock(reading) else @shut_inlets() else @wait_for_inlets()
+    :isolate | :shut_in(:completed) => @isolate()
+    :shut_in(:aborted(_)) => @lock_free_door(reading) else @isolate()
     :vent => @move(:open(:vent)) else vented
     // An aborted run may have left the door open, and purge gas can suffocate the crew.
     :purge => @move(:lock_door, interlock: door_shut) else @purge_until(:purged, interlock: vented)
@@ -394,33 +373,12 @@ fn Run.purge_until(self, event: Event, interlock: Action?) -> Action? {
   @move(:open(:purge), interlock) else @sign_off(event)
 }
 
-fn Run.is_overdue(self, command: Command) -> Bool {
-  @overdue.is_under_way(command) and @positions.is_under_way(command)
-}
-
-fn Run.needs(self, command: Command) -> Bool {
-  not @positions.was_issued(command) or @is_overdue(command)
-}
-
 // Every inlet gets its command before any is waited for, so one that's stuck holds no other open.
-fn Run.shut_inlets(self) -> Action? {
+fn Run.isolate(self) -> Action? {
   for valve in valves.inlets {
-    if @needs(:close(valve)) { return :move(:close(valve)) }
+    if @must_issue(:close(valve)) { return :move(:close(valve)) }
   }
 
-  none
-}
-
-// An abort mustn't leave an unlock to finish later, or a shut door free to be opened on a trap that
-// may be full or filling. So this comes before the inlets. The run doesn't wait for this lock,
-// since the trap is isolated without it.
-fn Run.relock(self, reading: Reading) -> Action? {
-  if not @needs(:lock_door) { return none }
-  stands_open = reading.door is :open and not @is_bypassed and @positions.lock is not :opening
-  if stands_open { none } else { :move(:lock_door) }
-}
-
-fn Run.wait_for_inlets(self) -> Action? {
   for valve in valves.inlets {
     if not @positions.is_done(:close(valve)) { return :wait(:confirmation(:moved(:close(valve)))) }
   }

@@ -48,6 +48,7 @@ pub fn Positions.after_confirming(self, command: Command) -> Positions {
   @placing(command, command.target())
 }
 
+// Returns these positions, but with the part that the command moves as `unknown`.
 pub fn Positions.forgetting(self, command: Command) -> Positions { @placing(command, :unknown) }
 
 fn Command.travel(self) -> Position {
