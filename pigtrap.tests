@@ -1,8 +1,13 @@
-const limits = Limits { venting_limit: 50, equalizing_tolerance: 500, purge_limit: 2000 }
-const pressurized = Reading { door: :shut, trap: 60_000, line: 60_000 }
+// Tests of a run that goes through its steps. The helpers at the top are shared with the tests of
+// this module's parts.
 
+const limits = Limits { venting_limit: 50, equalizing_tolerance: 500, purge_limit: 2000 }
+
+const pressurized = Reading { door: :shut, trap: 60_000, line: 60_000 }
 const vented = Reading { ..pressurized, trap: 0 }
 const full_of_purge_gas = Reading { ..pressurized, trap: 2000 }
+const no_line = Reading { ..vented, line: none }
+const lost = Reading { door: :faulty, trap: none, line: none }
 
 const isolation: List<Command> = [
   :close(:kicker),
@@ -13,8 +18,15 @@ const isolation: List<Command> = [
 
 const lock_and_isolation: List<Command> = [Command.lock_door] + isolation
 
+// ---- Driving a run ----
+
 fn Run.accepts(edit self, event: Event) -> Bool {
   @confirm(event) catch _ { return false }
+  true
+}
+
+fn Run.accepts_bypass(edit self) -> Bool {
+  @bypass_door_proof() catch _ { return false }
   true
 }
 
@@ -47,6 +59,175 @@ fn Run.stop(take self) -> Outcome {
   _ = @work(pressurized)
   @finish()
 }
+
+// Expects the next scan to abort the run with this command, and sees the run to its end.
+fn Run.expect_abort(take self, reading: Reading, command: Command, reason: AbortReason) {
+  @expect_move(reading, command)
+  expect @stop() == :aborted(reason)
+}
+
+// Takes a run from a shut door to an open equalizer, under one reading.
+fn Run.lock_and_equalize(edit self, reading: Reading) {
+  expect @work(reading) == [:lock_door, :open(:purge)]
+  expect @accepts(:air_purged)
+  expect @work(reading) == [:close(:purge), :close(:vent), :open(:equalizer)]
+}
+
+// Takes a run from the start of `purge_air` until its purge valve is confirmed shut again.
+fn Run.purge_air(edit self) {
+  @expect_move(vented, :open(:purge))
+  expect @advance(vented) == :wait(:confirmation(:air_purged))
+  expect @accepts(:air_purged)
+  @expect_move(vented, :close(:purge))
+  expect @step == :purge_air
+}
+
+// Takes a run from an open equalizer until its kicker has been told to open.
+fn Run.start_kicker(edit self) {
+  expect @advance(pressurized) == :step_done
+  @expect_move(pressurized, :open(:mainline))
+  expect @advance(pressurized) == :move(:open(:kicker))
+}
+
+// Takes a run to its end on a healthy trap. Returns each command and other event that it asked for,
+// with the step that asked. It also tries to release the run wherever that should be refused.
+fn Run.see_through(edit self) -> List<(Step, Event)> {
+  var asked = List<(Step, Event)>()
+  while not @has_ended() {
+    if @job is not :hold_for_release { expect not @accepts(:released) }
+    reading = match @step {
+      :load | :unload if @positions.lock is :open => Reading { ..vented, door: :open }
+      :equalize if @positions.equalizer is :open => pressurized
+      :kick | :shut_in(_) => pressurized
+      else => vented
+    }
+
+    event: Event = match @advance(reading) {
+      :move(command) => :moved(command)
+      :wait(:confirmation(awaited)) => awaited
+      :wait(condition) => panic("a healthy trap was left waiting for {condition}")
+      :step_done => continue
+    }
+
+    if event is not :released { expect not @accepts(:released) }
+    expect @accepts(event)
+    asked.push((@step, event))
+  }
+
+  asked
+}
+
+// ---- Runs that are partway through, in the order of their steps ----
+
+// Returns a run in `vent`, whose trap is still at line pressure.
+fn failing_to_vent(reading: Reading) -> Run {
+  var run = Run.start(:launcher, limits)
+  expect run.work(reading) == isolation + [:open(:vent)]
+  expect run.advance(reading) == :wait(:vented)
+  run
+}
+
+// Returns a run whose `vent` step has just ended, with its door as it was found.
+fn just_vented() -> Run {
+  var run = Run.start(:launcher, limits)
+  _ = run.work(pressurized)
+  expect run.advance(vented) == :step_done and run.step == :purge
+  run
+}
+
+// Returns a run whose purge gas is flowing.
+fn purging(trap: Trap = :launcher, job: Job = :pass_pig) -> Run {
+  var run = Run.start(trap, limits, job)
+  _ = run.work(vented)
+  run
+}
+
+// Returns a run that has reached `load` or `unload`, and hasn't commanded the unlock.
+fn purged(trap: Trap = :launcher, job: Job = :pass_pig) -> Run {
+  var run = purging(trap, job)
+  expect run.accepts(:purged)
+  expect run.work(full_of_purge_gas) == [:close(:purge)]
+  run
+}
+
+// Returns a run whose unlock has been commanded, and isn't confirmed yet.
+fn unlocking(trap: Trap = :launcher, job: Job = :pass_pig) -> Run {
+  var run = purged(trap, job)
+  expect run.advance(vented) == :move(:unlock_door)
+  run
+}
+
+// Returns a run whose door has just been unlocked.
+fn unlocked(trap: Trap = :launcher, job: Job = :pass_pig) -> Run {
+  var run = unlocking(trap, job)
+  expect run.accepts(:moved(:unlock_door))
+  run
+}
+
+// Returns a run whose pig has been loaded or unloaded, through a door that's still open.
+fn at_open_door(trap: Trap = :launcher, job: Job = :pass_pig) -> Run {
+  var run = unlocked(trap, job)
+  expect run.accepts(if trap is :launcher { :pig_loaded } else { :pig_unloaded })
+  expect run.work(Reading { ..vented, door: :open }) == []
+  run
+}
+
+// Returns a launcher at `close_door`, whose switch has read the same all along.
+fn loaded_with_switch_stuck(door: DoorSwitch, job: Job = :pass_pig) -> Run {
+  reading = Reading { ..vented, door }
+  var run = Run.start(:launcher, limits, job)
+  _ = run.work(reading)
+  expect run.accepts_bypass()
+  for event in [Event.purged, :pig_loaded] {
+    _ = run.work(reading)
+    expect run.accepts(event)
+  }
+
+  expect run.work(reading) == [] and run.step == :close_door
+  run
+}
+
+// Returns a run that has just begun `purge_air`.
+fn full_of_air(trap: Trap = :launcher, job: Job = :pass_pig) -> Run {
+  var run = at_open_door(trap, job)
+  run.expect_move(vented, :lock_door)
+  expect run.advance(vented) == :step_done and run.step == :purge_air
+  run
+}
+
+// Returns a run in `stand_by` whose vent has been told to close, and isn't confirmed shut.
+fn closing_vent(trap: Trap, job: Job) -> Run {
+  var run = full_of_air(trap, job)
+  run.purge_air()
+  expect run.advance(vented) == :step_done and run.step == :stand_by
+  expect run.advance(vented) == :move(:close(:vent))
+  run
+}
+
+// Returns a run that's waiting for its release.
+fn held(trap: Trap = :launcher) -> Run {
+  var run = closing_vent(trap, :hold_for_release)
+  expect run.accepts(:moved(:close(:vent)))
+  expect run.advance(vented) == :wait(:confirmation(:released))
+  run
+}
+
+// Returns a run whose equalizer has just opened.
+fn equalizing(trap: Trap = :launcher) -> Run {
+  var run = at_open_door(trap)
+  run.lock_and_equalize(vented)
+  run
+}
+
+// Returns a run that's waiting for `pig_launched`.
+fn kicking() -> Run {
+  var run = equalizing()
+  _ = run.work(pressurized)
+  expect run.advance(pressurized) == :wait(:confirmation(:pig_launched))
+  run
+}
+
+// ---- Tests ----
 
 test "a run begins by shutting every inlet" {
   var run = Run.start(each(Trap.all), limits)
@@ -93,35 +274,6 @@ test "a refusal says what the run isn't waiting for" {
   expect refusals
     == ["the run isn't waiting for purged", "the run isn't waiting for the door to be shut"]
   _ = run.stop()
-}
-
-// Returns a run whose purge gas is flowing.
-fn purging(trap: Trap = :launcher, job: Job = :pass_pig) -> Run {
-  var run = Run.start(trap, limits, job)
-  _ = run.work(vented)
-  run
-}
-
-// Returns a run that has reached `load` or `unload`, and hasn't commanded the unlock.
-fn purged(trap: Trap = :launcher, job: Job = :pass_pig) -> Run {
-  var run = purging(trap, job)
-  expect run.accepts(:purged)
-  expect run.work(full_of_purge_gas) == [:close(:purge)]
-  run
-}
-
-// Returns a run whose unlock has been commanded, and isn't confirmed yet.
-fn unlocking(trap: Trap = :launcher, job: Job = :pass_pig) -> Run {
-  var run = purged(trap, job)
-  expect run.advance(vented) == :move(:unlock_door)
-  run
-}
-
-// Returns a run whose door has just been unlocked.
-fn unlocked(trap: Trap = :launcher, job: Job = :pass_pig) -> Run {
-  var run = unlocking(trap, job)
-  expect run.accepts(:moved(:unlock_door))
-  run
 }
 
 test "the purge waits until the trap is below the venting limit" {
@@ -226,45 +378,6 @@ test "a launcher waits for a pig to be loaded, and a receiver for one to be unlo
   expect run.accepts(right)
   expect not run.accepts(right)
   _ = run.stop()
-}
-
-// Returns a run whose pig has been loaded or unloaded, through a door that's still open.
-fn at_open_door(trap: Trap = :launcher, job: Job = :pass_pig) -> Run {
-  var run = unlocked(trap, job)
-  expect run.accepts(if trap is :launcher { :pig_loaded } else { :pig_unloaded })
-  expect run.work(Reading { ..vented, door: :open }) == []
-  run
-}
-
-// Returns a run that has just begun `purge_air`.
-fn full_of_air(trap: Trap = :launcher, job: Job = :pass_pig) -> Run {
-  var run = at_open_door(trap, job)
-  run.expect_move(vented, :lock_door)
-  expect run.advance(vented) == :step_done and run.step == :purge_air
-  run
-}
-
-// Takes a run from a shut door to an open equalizer, under one reading.
-fn Run.lock_and_equalize(edit self, reading: Reading) {
-  expect @work(reading) == [:lock_door, :open(:purge)]
-  expect @accepts(:air_purged)
-  expect @work(reading) == [:close(:purge), :close(:vent), :open(:equalizer)]
-}
-
-// Returns a run whose equalizer has just opened.
-fn equalizing(trap: Trap = :launcher) -> Run {
-  var run = at_open_door(trap)
-  run.lock_and_equalize(vented)
-  run
-}
-
-// Takes a run from the start of `purge_air` until its purge valve is confirmed shut again.
-fn Run.purge_air(edit self) {
-  @expect_move(vented, :open(:purge))
-  expect @advance(vented) == :wait(:confirmation(:air_purged))
-  expect @accepts(:air_purged)
-  @expect_move(vented, :close(:purge))
-  expect @step == :purge_air
 }
 
 test "the air is purged out once the door is locked, and only then is the vent shut" {
@@ -547,11 +660,6 @@ test "a trap is isolated even with every sensor dead" {
   expect run.stop() == :aborted(:gauge_fault)
 }
 
-fn Run.accepts_bypass(edit self) -> Bool {
-  @bypass_door_proof() catch _ { return false }
-  true
-}
-
 test "the bypass lets the kicker open past a failed switch, but not before the trap is equalized" {
   door = each(DoorSwitch.all)
   var run = unlocked()
@@ -634,21 +742,6 @@ test "an abort doesn't lock a door that reads open" {
   expect run.stop() == :aborted(:operator_stop)
 }
 
-// Returns a launcher at `close_door`, whose switch has read the same all along.
-fn loaded_with_switch_stuck(door: DoorSwitch, job: Job = :pass_pig) -> Run {
-  reading = Reading { ..vented, door }
-  var run = Run.start(:launcher, limits, job)
-  _ = run.work(reading)
-  expect run.accepts_bypass()
-  for event in [Event.purged, :pig_loaded] {
-    _ = run.work(reading)
-    expect run.accepts(event)
-  }
-
-  expect run.work(reading) == [] and run.step == :close_door
-  run
-}
-
 test "an abort locks a door whose switch is dead or bypassed, and doesn't wait for the lock" {
   (door, is_bypassed) =
     each((DoorSwitch.faulty, true), (DoorSwitch.faulty, false), (DoorSwitch.open, true))
@@ -666,14 +759,6 @@ test "a bypass before the purge doesn't let an abort lock a door that reads open
   var run = loaded_with_switch_stuck(:open)
   expect run.work(Reading { ..pressurized, door: :open }) == isolation
   expect run.stop() == :aborted(:pressure_at_door)
-}
-
-// Returns a run whose `vent` step has just ended, with its door as it was found.
-fn just_vented() -> Run {
-  var run = Run.start(:launcher, limits)
-  _ = run.work(pressurized)
-  expect run.advance(vented) == :step_done and run.step == :purge
-  run
 }
 
 test "an abort after the vent locks a door that the run found unlocked" {
@@ -697,14 +782,6 @@ test "pressure before the door is first locked aborts the run, whatever the swit
   var run = just_vented()
   expect run.work(Reading { ..vented, door: each(:shut, :faulty), trap: 50 }) == lock_and_isolation
   expect run.stop() == :aborted(:pressure_at_door)
-}
-
-// Returns a run in `vent`, whose trap is still at line pressure.
-fn failing_to_vent(reading: Reading) -> Run {
-  var run = Run.start(:launcher, limits)
-  expect run.work(reading) == isolation + [:open(:vent)]
-  expect run.advance(reading) == :wait(:vented)
-  run
 }
 
 test "an abort before the trap has vented locks the door first, and doesn't wait for the lock" {
@@ -773,34 +850,6 @@ test "a run that has ended issues nothing more, and keeps its outcome" (reading:
   expect run.stop() == :aborted(:lock_fault)
 }
 
-// Takes a run to its end on a healthy trap. Returns each command and other event that it asked for,
-// with the step that asked. It also tries to release the run wherever that should be refused.
-fn Run.see_through(edit self) -> List<(Step, Event)> {
-  var asked = List<(Step, Event)>()
-  while not @has_ended() {
-    if @job is not :hold_for_release { expect not @accepts(:released) }
-    reading = match @step {
-      :load | :unload if @positions.lock is :open => Reading { ..vented, door: :open }
-      :equalize if @positions.equalizer is :open => pressurized
-      :kick | :shut_in(_) => pressurized
-      else => vented
-    }
-
-    event: Event = match @advance(reading) {
-      :move(command) => :moved(command)
-      :wait(:confirmation(awaited)) => awaited
-      :wait(condition) => panic("a healthy trap was left waiting for {condition}")
-      :step_done => continue
-    }
-
-    if event is not :released { expect not @accepts(:released) }
-    expect @accepts(event)
-    asked.push((@step, event))
-  }
-
-  asked
-}
-
 test "a run that's given no job passes a pig, and never stands by" {
   var run = Run.start(:launcher, limits)
   expect run.job == :pass_pig
@@ -847,15 +896,6 @@ test "a door-only run takes a caught pig out, and completes once its vent is shu
   expect run.stop() == :completed
 }
 
-// Returns a run in `stand_by` whose vent has been told to close, and isn't confirmed shut.
-fn closing_vent(trap: Trap, job: Job) -> Run {
-  var run = full_of_air(trap, job)
-  run.purge_air()
-  expect run.advance(vented) == :step_done and run.step == :stand_by
-  expect run.advance(vented) == :move(:close(:vent))
-  run
-}
-
 test "a door-only run waits for its vent to shut, at any trap pressure" {
   reading = Reading { ..vented, trap: each(0, 2001, i32.max_value()) }
   var run = closing_vent(each(Trap.all), :door_only)
@@ -863,14 +903,6 @@ test "a door-only run waits for its vent to shut, at any trap pressure" {
   expect run.accepts(:moved(:close(:vent)))
   expect run.work(reading) == []
   expect run.stop() == :completed
-}
-
-// Returns a run that's waiting for its release.
-fn held(trap: Trap = :launcher) -> Run {
-  var run = closing_vent(trap, :hold_for_release)
-  expect run.accepts(:moved(:close(:vent)))
-  expect run.advance(vented) == :wait(:confirmation(:released))
-  run
 }
 
 test "a release is refused until the vent is confirmed shut, and isn't remembered" {
@@ -954,9 +986,6 @@ test "a bypass at the door lasts through the air purge and the hold, which both 
   expect run.stop() == :completed
 }
 
-const lost = Reading { door: :faulty, trap: none, line: none }
-const no_line = Reading { ..vented, line: none }
-
 // Gives a dropout limit to a run from one of the helpers above, which has met no dropout yet.
 fn patient(take run: Run, dropout_limit: Int = 2) -> Run {
   run.limits = Limits { ..limits, dropout_limit }
@@ -967,12 +996,6 @@ fn Run.expect_to_ride_out(edit self, reading: Reading) {
   (step, positions) = (@step, @positions)
   expect @advance(reading) == :wait(:gauges)
   expect @step == step and @positions == positions
-}
-
-// Expects the next scan to abort the run with this command, and sees the run to its end.
-fn Run.expect_abort(take self, reading: Reading, command: Command, reason: AbortReason) {
-  @expect_move(reading, command)
-  expect @stop() == :aborted(reason)
 }
 
 test "with a dropout limit of 0, or none, one missing pressure aborts the run" {
@@ -1106,13 +1129,6 @@ test "an unlock that's under way is taken back on a dropout, unless the trap sti
   run.expect_abort(reading, :lock_door, reason)
 }
 
-// Takes a run from an open equalizer until its kicker has been told to open.
-fn Run.start_kicker(edit self) {
-  expect @advance(pressurized) == :step_done
-  @expect_move(pressurized, :open(:mainline))
-  expect @advance(pressurized) == :move(:open(:kicker))
-}
-
 test "a kicker that's opening is shut on a dropout, unless the door still reads shut" {
   var run = patient(equalizing())
   run.start_kicker()
@@ -1133,14 +1149,6 @@ test "with the bypass, a kicker goes on opening through a lost scan" {
   run.expect_to_ride_out(lost)
   expect run.advance(pressurized) == :wait(:confirmation(:moved(:open(:kicker))))
   _ = run.stop()
-}
-
-// Returns a run that's waiting for `pig_launched`.
-fn kicking() -> Run {
-  var run = equalizing()
-  _ = run.work(pressurized)
-  expect run.advance(pressurized) == :wait(:confirmation(:pig_launched))
-  run
 }
 
 fn Run.expect_to_wait_for(edit self, reading: Reading, inlet: Valve) {
