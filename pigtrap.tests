@@ -227,13 +227,55 @@ fn kicking() -> Run {
   run
 }
 
-// ---- Tests ----
+// ---- Whole jobs ----
 
-test "a run begins by shutting every inlet" {
-  var run = Run.start(each(Trap.all), limits)
-  expect run.work(pressurized)[..4] == isolation
-  _ = run.stop()
+test "a run that's given no job passes a pig, and never stands by" {
+  var run = Run.start(:launcher, limits)
+  expect run.job == :pass_pig
+  expect run.see_through()[11..] == [
+    (:close_door, :moved(:lock_door)),
+    (:purge_air, :moved(:open(:purge))),
+    (:purge_air, :air_purged),
+    (:purge_air, :moved(:close(:purge))),
+    (:equalize, :moved(:close(:vent))),
+    (:equalize, :moved(:open(:equalizer))),
+    (:kick, :moved(:open(:mainline))),
+    (:kick, :moved(:open(:kicker))),
+    (:kick, :moved(:close(:equalizer))),
+    (:kick, :pig_launched),
+    (:shut_in(:completed), :moved(:close(:kicker))),
+    (:shut_in(:completed), :moved(:close(:mainline))),
+  ]
+
+  expect run.stop() == :completed
 }
+
+test "a door-only run takes a caught pig out, and completes once its vent is shut" {
+  var run = Run.start(:receiver, limits, job: :door_only)
+  expect run.see_through() == [
+    (:isolate, :moved(:close(:kicker))),
+    (:isolate, :moved(:close(:equalizer))),
+    (:isolate, :moved(:close(:mainline))),
+    (:isolate, :moved(:close(:purge))),
+    (:vent, :moved(:open(:vent))),
+    (:purge, :moved(:lock_door)),
+    (:purge, :moved(:open(:purge))),
+    (:purge, :purged),
+    (:purge, :moved(:close(:purge))),
+    (:unload, :moved(:unlock_door)),
+    (:unload, :pig_unloaded),
+    (:close_door, :moved(:lock_door)),
+    (:purge_air, :moved(:open(:purge))),
+    (:purge_air, :air_purged),
+    (:purge_air, :moved(:close(:purge))),
+    (:stand_by, :moved(:close(:vent))),
+  ]
+
+  expect run.job == :door_only
+  expect run.stop() == :completed
+}
+
+// ---- Confirmations ----
 
 test "a move can be confirmed only once, and only after its command" {
   var run = Run.start(:launcher, limits)
@@ -251,6 +293,39 @@ test "a refusal says what the run isn't waiting for" {
   run.bypass_door_proof() catch e { refusals.push("{e}") }
   expect refusals
     == ["the run isn't waiting for purged", "the run isn't waiting for the door to be shut"]
+  _ = run.stop()
+}
+
+test "each move from the lock to the kick is confirmed before the next is issued" {
+  moves: List<(Reading, Command)> = [
+    (vented, :lock_door),
+    (vented, :open(:purge)),
+    (vented, :close(:purge)),
+    (vented, :close(:vent)),
+    (vented, :open(:equalizer)),
+    (pressurized, :open(:mainline)),
+    (pressurized, :open(:kicker)),
+    (pressurized, :close(:equalizer)),
+  ]
+
+  var run = at_open_door()
+  for (reading, command) in moves {
+    var action = run.advance(reading)
+    if action is :step_done { action = run.advance(reading) }
+    expect action == :move(command)
+    expect run.advance(reading) == :wait(:confirmation(:moved(command)))
+    expect run.accepts(:moved(command))
+    if command is :open(:purge) { expect run.accepts(:air_purged) }
+  }
+
+  _ = run.stop()
+}
+
+// ---- Isolating, venting and purging ----
+
+test "a run begins by shutting every inlet" {
+  var run = Run.start(each(Trap.all), limits)
+  expect run.work(pressurized)[..4] == isolation
   _ = run.stop()
 }
 
@@ -298,6 +373,8 @@ test "the door stays locked until the pressure from the purge has gone" {
   _ = run.stop()
 }
 
+// ---- Loading, and the door's proof ----
+
 test "a launcher waits for a pig to be loaded, and a receiver for one to be unloaded" {
   (trap, right, wrong) = each(
     (Trap.launcher, Event.pig_loaded, Event.pig_unloaded),
@@ -312,76 +389,9 @@ test "a launcher waits for a pig to be loaded, and a receiver for one to be unlo
   _ = run.stop()
 }
 
-test "the air is purged out once the door is locked, and only then is the vent shut" {
-  var run = full_of_air(each(Trap.all))
-  run.purge_air()
-  expect run.advance(vented) == :step_done and run.step == :equalize
-  expect run.work(vented) == [:close(:vent), :open(:equalizer)]
-  _ = run.stop()
-}
-
-test "the air purge can't be confirmed during the first purge" {
-  var run = purging(each(Trap.all))
-  expect run.confirm(:air_purged) fails NotAwaited { event: :air_purged }
-  expect run.advance(vented) == :wait(:confirmation(:purged))
-  _ = run.stop()
-}
-
-test "the air purge takes its own gas test, once, from when its valve is confirmed open" {
-  var run = full_of_air(each(Trap.all))
-  expect not run.accepts(:air_purged)
-  expect run.advance(vented) == :move(:open(:purge))
-  expect not run.accepts(:air_purged)
-  expect run.accepts(:moved(:open(:purge)))
-  expect not run.accepts(:purged)
-  expect run.advance(vented) == :wait(:confirmation(:air_purged))
-  expect run.accepts(:air_purged)
-  expect not run.accepts(:air_purged)
-  _ = run.stop()
-}
-
-test "the air purge waits until the trap is below the venting limit" {
-  var run = full_of_air()
-  expect run.advance(Reading { ..vented, trap: each(50, 2000) }) == :wait(:vented)
-  expect run.advance(Reading { ..vented, trap: 49 }) == :move(:open(:purge))
-  _ = run.stop()
-}
-
-test "a run kicks until its pig has passed, and then completes with the trap isolated" {
-  (trap, right, wrong) = each(
-    (Trap.launcher, Event.pig_launched, Event.pig_received),
-    (Trap.receiver, Event.pig_received, Event.pig_launched),
-  )
-
-  var run = equalizing(trap)
-  expect not run.accepts(right)
-  expect run.work(pressurized) == [:open(:mainline), :open(:kicker), :close(:equalizer)]
-  expect run.advance(pressurized) == :wait(:confirmation(right))
-  expect not run.accepts(wrong)
-  expect run.accepts(right)
-  expect run.work(pressurized) == [:close(:kicker), :close(:mainline)]
-  expect run.has_ended() and run.positions.is_isolated()
-  expect run.stop() == :completed
-}
-
 test "a pig can't be loaded or unloaded until the unlock is confirmed" {
   var run = unlocking(each(Trap.all))
   expect not run.accepts(:pig_loaded) and not run.accepts(:pig_unloaded)
-  _ = run.stop()
-}
-
-test "a pig's signal is refused until the kicker is confirmed open, and isn't remembered" {
-  (trap, passed) = each((Trap.launcher, Event.pig_launched), (Trap.receiver, Event.pig_received))
-  var run = equalizing(trap)
-  expect run.advance(pressurized) == :step_done
-  for valve in [Valve.mainline, :kicker] {
-    expect run.advance(pressurized) == :move(:open(valve))
-    expect run.confirm(passed) fails NotAwaited { event: passed }
-    expect run.accepts(:moved(:open(valve)))
-  }
-
-  expect run.work(pressurized) == [:close(:equalizer)]
-  expect run.advance(pressurized) == :wait(:confirmation(passed))
   _ = run.stop()
 }
 
@@ -426,6 +436,95 @@ test "a switch that read open only before the unlock was commanded proves nothin
   _ = run.stop()
 }
 
+// ---- Purging the air ----
+
+test "the air is purged out once the door is locked, and only then is the vent shut" {
+  var run = full_of_air(each(Trap.all))
+  run.purge_air()
+  expect run.advance(vented) == :step_done and run.step == :equalize
+  expect run.work(vented) == [:close(:vent), :open(:equalizer)]
+  _ = run.stop()
+}
+
+test "the air purge can't be confirmed during the first purge" {
+  var run = purging(each(Trap.all))
+  expect run.confirm(:air_purged) fails NotAwaited { event: :air_purged }
+  expect run.advance(vented) == :wait(:confirmation(:purged))
+  _ = run.stop()
+}
+
+test "the air purge takes its own gas test, once, from when its valve is confirmed open" {
+  var run = full_of_air(each(Trap.all))
+  expect not run.accepts(:air_purged)
+  expect run.advance(vented) == :move(:open(:purge))
+  expect not run.accepts(:air_purged)
+  expect run.accepts(:moved(:open(:purge)))
+  expect not run.accepts(:purged)
+  expect run.advance(vented) == :wait(:confirmation(:air_purged))
+  expect run.accepts(:air_purged)
+  expect not run.accepts(:air_purged)
+  _ = run.stop()
+}
+
+test "the air purge waits until the trap is below the venting limit" {
+  var run = full_of_air()
+  expect run.advance(Reading { ..vented, trap: each(50, 2000) }) == :wait(:vented)
+  expect run.advance(Reading { ..vented, trap: 49 }) == :move(:open(:purge))
+  _ = run.stop()
+}
+
+// ---- Standing by ----
+
+test "a door-only run waits for its vent to shut, at any trap pressure" {
+  reading = Reading { ..vented, trap: each(0, 2001, i32.max_value()) }
+  var run = closing_vent(each(Trap.all), :door_only)
+  expect run.advance(reading) == :wait(:confirmation(:moved(:close(:vent))))
+  expect run.accepts(:moved(:close(:vent)))
+  expect run.work(reading) == []
+  expect run.stop() == :completed
+}
+
+test "a release is refused until the vent is confirmed shut, and isn't remembered" {
+  var run = full_of_air(:launcher, :hold_for_release)
+  expect not run.accepts(:released)
+  run.purge_air()
+  expect not run.accepts(:released)
+  expect run.advance(vented) == :step_done
+  expect not run.accepts(:released)
+  expect run.advance(vented) == :move(:close(:vent))
+  expect run.confirm(:released) fails NotAwaited { event: :released }
+  expect run.accepts(:moved(:close(:vent)))
+  expect run.advance(vented) == :wait(:confirmation(:released))
+  _ = run.stop()
+}
+
+test "a held run waits at any trap pressure, and passes its pig once it's released" {
+  (trap, passed) = each((Trap.launcher, Event.pig_launched), (Trap.receiver, Event.pig_received))
+  var run = held(trap)
+  for reading in [vented, pressurized] {
+    for _ in 0..500 {
+      expect run.advance(reading) == :wait(:confirmation(:released))
+    }
+  }
+
+  expect run.accepts(:released)
+  expect not run.accepts(:released)
+  expect run.advance(pressurized) == :step_done and run.step == :equalize
+  run.expect_move(pressurized, :open(:equalizer))
+  expect run.see_through() == [
+    (:kick, :moved(:open(:mainline))),
+    (:kick, :moved(:open(:kicker))),
+    (:kick, :moved(:close(:equalizer))),
+    (:kick, passed),
+    (:shut_in(:completed), :moved(:close(:kicker))),
+    (:shut_in(:completed), :moved(:close(:mainline))),
+  ]
+
+  expect run.stop() == :completed
+}
+
+// ---- Equalizing and kicking ----
+
 test "nothing opens to the line until the trap is within the tolerance" {
   unequal = Reading { ..pressurized, trap: each(0, 59_499, 60_501) }
   var run = equalizing()
@@ -457,30 +556,39 @@ test "a kicker that has been told to open goes on opening though the pressures p
   expect run.stop() == :aborted(:operator_stop)
 }
 
-test "each move from the lock to the kick is confirmed before the next is issued" {
-  moves: List<(Reading, Command)> = [
-    (vented, :lock_door),
-    (vented, :open(:purge)),
-    (vented, :close(:purge)),
-    (vented, :close(:vent)),
-    (vented, :open(:equalizer)),
-    (pressurized, :open(:mainline)),
-    (pressurized, :open(:kicker)),
-    (pressurized, :close(:equalizer)),
-  ]
+test "a run kicks until its pig has passed, and then completes with the trap isolated" {
+  (trap, right, wrong) = each(
+    (Trap.launcher, Event.pig_launched, Event.pig_received),
+    (Trap.receiver, Event.pig_received, Event.pig_launched),
+  )
 
-  var run = at_open_door()
-  for (reading, command) in moves {
-    var action = run.advance(reading)
-    if action is :step_done { action = run.advance(reading) }
-    expect action == :move(command)
-    expect run.advance(reading) == :wait(:confirmation(:moved(command)))
-    expect run.accepts(:moved(command))
-    if command is :open(:purge) { expect run.accepts(:air_purged) }
+  var run = equalizing(trap)
+  expect not run.accepts(right)
+  expect run.work(pressurized) == [:open(:mainline), :open(:kicker), :close(:equalizer)]
+  expect run.advance(pressurized) == :wait(:confirmation(right))
+  expect not run.accepts(wrong)
+  expect run.accepts(right)
+  expect run.work(pressurized) == [:close(:kicker), :close(:mainline)]
+  expect run.has_ended() and run.positions.is_isolated()
+  expect run.stop() == :completed
+}
+
+test "a pig's signal is refused until the kicker is confirmed open, and isn't remembered" {
+  (trap, passed) = each((Trap.launcher, Event.pig_launched), (Trap.receiver, Event.pig_received))
+  var run = equalizing(trap)
+  expect run.advance(pressurized) == :step_done
+  for valve in [Valve.mainline, :kicker] {
+    expect run.advance(pressurized) == :move(:open(valve))
+    expect run.confirm(passed) fails NotAwaited { event: passed }
+    expect run.accepts(:moved(:open(valve)))
   }
 
+  expect run.work(pressurized) == [:close(:equalizer)]
+  expect run.advance(pressurized) == :wait(:confirmation(passed))
   _ = run.stop()
 }
+
+// ---- The bypass ----
 
 test "the bypass lets the kicker open past a failed switch, but not before the trap is equalized" {
   door = each(DoorSwitch.all)
@@ -531,100 +639,6 @@ test "the bypass can't excuse a switch that fails once the lock has been command
   expect not run.accepts_bypass()
   expect run.work(Reading { ..vented, door: :faulty }) == isolation
   expect run.stop() == :aborted(:door_not_shut)
-}
-
-test "a run that's given no job passes a pig, and never stands by" {
-  var run = Run.start(:launcher, limits)
-  expect run.job == :pass_pig
-  expect run.see_through()[11..] == [
-    (:close_door, :moved(:lock_door)),
-    (:purge_air, :moved(:open(:purge))),
-    (:purge_air, :air_purged),
-    (:purge_air, :moved(:close(:purge))),
-    (:equalize, :moved(:close(:vent))),
-    (:equalize, :moved(:open(:equalizer))),
-    (:kick, :moved(:open(:mainline))),
-    (:kick, :moved(:open(:kicker))),
-    (:kick, :moved(:close(:equalizer))),
-    (:kick, :pig_launched),
-    (:shut_in(:completed), :moved(:close(:kicker))),
-    (:shut_in(:completed), :moved(:close(:mainline))),
-  ]
-
-  expect run.stop() == :completed
-}
-
-test "a door-only run takes a caught pig out, and completes once its vent is shut" {
-  var run = Run.start(:receiver, limits, job: :door_only)
-  expect run.see_through() == [
-    (:isolate, :moved(:close(:kicker))),
-    (:isolate, :moved(:close(:equalizer))),
-    (:isolate, :moved(:close(:mainline))),
-    (:isolate, :moved(:close(:purge))),
-    (:vent, :moved(:open(:vent))),
-    (:purge, :moved(:lock_door)),
-    (:purge, :moved(:open(:purge))),
-    (:purge, :purged),
-    (:purge, :moved(:close(:purge))),
-    (:unload, :moved(:unlock_door)),
-    (:unload, :pig_unloaded),
-    (:close_door, :moved(:lock_door)),
-    (:purge_air, :moved(:open(:purge))),
-    (:purge_air, :air_purged),
-    (:purge_air, :moved(:close(:purge))),
-    (:stand_by, :moved(:close(:vent))),
-  ]
-
-  expect run.job == :door_only
-  expect run.stop() == :completed
-}
-
-test "a door-only run waits for its vent to shut, at any trap pressure" {
-  reading = Reading { ..vented, trap: each(0, 2001, i32.max_value()) }
-  var run = closing_vent(each(Trap.all), :door_only)
-  expect run.advance(reading) == :wait(:confirmation(:moved(:close(:vent))))
-  expect run.accepts(:moved(:close(:vent)))
-  expect run.work(reading) == []
-  expect run.stop() == :completed
-}
-
-test "a release is refused until the vent is confirmed shut, and isn't remembered" {
-  var run = full_of_air(:launcher, :hold_for_release)
-  expect not run.accepts(:released)
-  run.purge_air()
-  expect not run.accepts(:released)
-  expect run.advance(vented) == :step_done
-  expect not run.accepts(:released)
-  expect run.advance(vented) == :move(:close(:vent))
-  expect run.confirm(:released) fails NotAwaited { event: :released }
-  expect run.accepts(:moved(:close(:vent)))
-  expect run.advance(vented) == :wait(:confirmation(:released))
-  _ = run.stop()
-}
-
-test "a held run waits at any trap pressure, and passes its pig once it's released" {
-  (trap, passed) = each((Trap.launcher, Event.pig_launched), (Trap.receiver, Event.pig_received))
-  var run = held(trap)
-  for reading in [vented, pressurized] {
-    for _ in 0..500 {
-      expect run.advance(reading) == :wait(:confirmation(:released))
-    }
-  }
-
-  expect run.accepts(:released)
-  expect not run.accepts(:released)
-  expect run.advance(pressurized) == :step_done and run.step == :equalize
-  run.expect_move(pressurized, :open(:equalizer))
-  expect run.see_through() == [
-    (:kick, :moved(:open(:mainline))),
-    (:kick, :moved(:open(:kicker))),
-    (:kick, :moved(:close(:equalizer))),
-    (:kick, passed),
-    (:shut_in(:completed), :moved(:close(:kicker))),
-    (:shut_in(:completed), :moved(:close(:mainline))),
-  ]
-
-  expect run.stop() == :completed
 }
 
 test "a bypass at the door lasts through the air purge and the hold, which both refuse another" {
