@@ -1,5 +1,14 @@
 // Tests of what a run does once it's aborted. hazards.tests has the readings that abort it.
 
+// Expects the next scans to issue these commands, and confirms none of them.
+fn Run.expect_commands(edit self, reading: Reading, commands: [Command]) {
+  for command in commands { expect @advance(reading) == :move(command) }
+}
+
+fn Run.confirm_moves(edit self, commands: [Command]) {
+  for command in commands { expect @accepts(:moved(command)) }
+}
+
 fn Run.expect_to_wait_for(edit self, reading: Reading, inlet: Valve) {
   expect @advance(reading) == :wait(:confirmation(:moved(:close(inlet))))
 }
@@ -85,6 +94,15 @@ test "a run that has ended issues nothing more, and keeps its outcome" (reading:
 
 // ---- Locking the door ----
 
+// Expects the run to command the lock and then the four inlets, and to end on the inlets'
+// confirmations alone.
+fn Run.expect_to_lock_and_isolate(take self, reading: Reading, reason: AbortReason) {
+  @expect_commands(reading, lock_and_isolation)
+  @confirm_moves(isolation)
+  expect @advance(reading) == :step_done and @has_ended()
+  expect @stop() == :aborted(reason)
+}
+
 test "an abort locks an unlocked door that's still shut" {
   var run = unlocked()
   expect run.work(Reading { ..vented, trap: 50 }) == lock_and_isolation
@@ -123,10 +141,7 @@ test "an abort locks a door whose switch is dead or bypassed, and doesn't wait f
   reading = Reading { ..pressurized, door }
   var run = loaded_with_switch_stuck(door)
   if is_bypassed { expect run.accepts_bypass() }
-  for command in lock_and_isolation { expect run.advance(reading) == :move(command) }
-  for command in isolation { expect run.accepts(:moved(command)) }
-  expect run.advance(reading) == :step_done and run.has_ended()
-  expect run.stop() == :aborted(:pressure_at_door)
+  run.expect_to_lock_and_isolate(reading, :pressure_at_door)
 }
 
 test "a bypass before the purge doesn't let an abort lock a door that reads open after loading" {
@@ -146,10 +161,7 @@ test "an abort before the trap has vented locks the door first, and doesn't wait
   reading = Reading { ..pressurized, door: each(:shut, :faulty) }
   var run = if each(true, false) { failing_to_vent(reading) } else { Run.start(:launcher, limits) }
   run.abort(:timed_out)
-  for command in lock_and_isolation { expect run.advance(reading) == :move(command) }
-  for command in isolation { expect run.accepts(:moved(command)) }
-  expect run.advance(reading) == :step_done and run.has_ended()
-  expect run.stop() == :aborted(:timed_out)
+  run.expect_to_lock_and_isolate(reading, :timed_out)
 }
 
 test "an abort's lock can be confirmed after the run has ended, and shows in its positions" {
@@ -173,11 +185,7 @@ test "an abort before the trap has vented doesn't lock a door that reads open" {
 test "a stuck inlet doesn't keep an abort from locking the door, nor a stuck lock from ending" {
   var run = unlocked()
   run.abort(:valve_fault)
-  for command in lock_and_isolation { expect run.advance(vented) == :move(command) }
-  for command in isolation { expect run.accepts(:moved(command)) }
-  expect run.advance(vented) == :step_done
-  expect run.has_ended()
-  expect run.stop() == :aborted(:valve_fault)
+  run.expect_to_lock_and_isolate(vented, :valve_fault)
 }
 
 // ---- Repeating a command ----
@@ -199,12 +207,12 @@ test "a second abort repeats a command that was lost, and keeps the first reason
 test "a second abort repeats nothing unless the latest scan waited, and then only once" {
   var run = kicking()
   run.abort(:pig_stuck)
-  for command in isolation { expect run.advance(pressurized) == :move(command) }
+  run.expect_commands(pressurized, isolation)
   run.abort(:timed_out)
   for _ in 0..2 { run.expect_to_wait_for(pressurized, :kicker) }
 
   for _ in 0..2 { run.abort(:timed_out) }
-  for command in isolation { expect run.advance(pressurized) == :move(command) }
+  run.expect_commands(pressurized, isolation)
   for _ in 0..2 { run.expect_to_wait_for(pressurized, :kicker) }
   expect run.stop() == :aborted(:pig_stuck)
 }
@@ -213,11 +221,11 @@ test "a second abort doesn't repeat the vent's command, which can be confirmed a
   var run = closing_vent(:launcher, :door_only)
   for _ in 0..2 {
     run.abort(:timed_out)
-    for command in isolation { expect run.advance(pressurized) == :move(command) }
+    run.expect_commands(pressurized, isolation)
     run.expect_to_wait_for(pressurized, :kicker)
   }
 
-  for command in isolation { expect run.accepts(:moved(command)) }
+  run.confirm_moves(isolation)
   expect run.advance(pressurized) == :step_done and run.has_ended()
   expect run.accepts(:moved(:close(:vent)))
   expect run.stop() == :aborted(:timed_out)
@@ -227,13 +235,13 @@ test "a second abort repeats nothing after a scan that locked the door late" {
   ajar = Reading { ..pressurized, door: :open }
   var run = failing_to_vent(ajar)
   run.abort(:timed_out)
-  for command in isolation { expect run.advance(ajar) == :move(command) }
+  run.expect_commands(ajar, isolation)
   run.expect_to_wait_for(ajar, :kicker)
   expect run.advance(pressurized) == :move(:lock_door)
   run.abort(:operator_stop)
   run.expect_to_wait_for(pressurized, :kicker)
 
-  for command in isolation { expect run.accepts(:moved(command)) }
+  run.confirm_moves(isolation)
   expect run.advance(pressurized) == :step_done and run.step == :ended(:aborted(:timed_out))
   run.abort(:operator_stop)
   expect run.advance(pressurized) == :step_done and run.positions.lock == :closing
@@ -295,9 +303,9 @@ test "a command that's confirmed before its turn isn't repeated" {
 // its lock and its purge valve unconfirmed.
 fn aborted_twice_at_door(take run: Run) -> Run {
   reading = Reading { ..vented, trap: 5000 }
-  for command in lock_and_isolation { expect run.advance(reading) == :move(command) }
+  run.expect_commands(reading, lock_and_isolation)
   run.expect_to_wait_for(reading, :kicker)
-  for command in isolation[..3] { expect run.accepts(:moved(command)) }
+  run.confirm_moves(isolation[..3])
   run.abort(:timed_out)
   run
 }

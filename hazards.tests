@@ -13,10 +13,7 @@ test "two broken gauges that agree don't pass for an equalized trap" {
   broken: Millibars = each(-25_000, -1100)
   var run = equalizing(each(Trap.all))
   expect run.advance(pressurized) == :step_done
-  if each(true, false) {
-    expect run.advance(pressurized) == :move(:open(:mainline))
-    expect run.accepts(:moved(:open(:mainline)))
-  }
+  if each(true, false) { run.expect_move(pressurized, :open(:mainline)) }
 
   expect run.work(Reading { door: :shut, trap: broken, line: broken }) == isolation
   expect run.stop() == :aborted(:gauge_fault)
@@ -34,8 +31,7 @@ test "the crew isn't asked to shut a door with pressure behind it, which is lock
   reading = Reading { ..vented, door: :open, trap: each(50, 60_000) }
   var run = just_vented()
   expect run.advance(Reading { ..reading, trap: 49 }) == :wait(:door_shut)
-  expect run.advance(reading) == :move(:close(:kicker))
-  expect run.accepts(:moved(:close(:kicker)))
+  run.expect_move(reading, :close(:kicker))
   expect run.work(Reading { ..reading, door: :shut }) == [Command.lock_door] + isolation[1..]
   expect run.stop() == :aborted(:pressure_at_door)
 }
@@ -73,8 +69,7 @@ test "a purge limit that equals the venting limit leaves one pressure at which t
 
 test "a trap that refills after its purge is never unlocked" {
   var run = purged(each(Trap.all))
-  expect run.advance(Reading { ..vented, trap: each(2001, 60_000) }) == :move(:close(:kicker))
-  expect run.accepts(:moved(:close(:kicker)))
+  run.expect_move(Reading { ..vented, trap: each(2001, 60_000) }, :close(:kicker))
   expect run.work(Reading { ..vented, trap: 10 }) == isolation[1..]
   expect run.stop() == :aborted(:trap_refilled)
 }
@@ -88,8 +83,7 @@ test "a refill counts from the purge valve's command, after a gauge fault and be
 
   var run = Run.start(:receiver, limits)
   _ = run.work(Reading { ..vented, door: :open })
-  expect run.advance(vented) == :move(:lock_door)
-  expect run.accepts(:moved(:lock_door))
+  run.expect_move(vented, :lock_door)
   expect run.advance(vented) == :move(:open(:purge))
   expect run.work(reading) == isolation
   expect run.stop() == :aborted(reason)
@@ -101,9 +95,7 @@ test "a refill counts again from when the door is confirmed locked" {
   var run = at_open_door()
   expect run.advance(vented) == :move(:lock_door)
   if is_locked { expect run.accepts(:moved(:lock_door)) }
-  expect run.advance(Reading { ..vented, trap: 2001 }) == :move(:close(:kicker))
-  expect run.accepts(:moved(:close(:kicker)))
-  expect run.stop() == :aborted(reason)
+  run.expect_abort(Reading { ..vented, trap: 2001 }, :close(:kicker), reason)
 }
 
 test "the air purge aborts on a gauge fault, then on a refill, and then on a door that isn't shut" {
@@ -123,8 +115,7 @@ test "the air purge aborts on a gauge fault, then on a refill, and then on a doo
 test "a refill counts on the scan that would have ended the air purge" {
   var run = full_of_air()
   run.purge_air()
-  run.expect_move(Reading { ..vented, trap: 2001 }, :close(:kicker))
-  expect run.stop() == :aborted(:trap_refilled)
+  run.expect_abort(Reading { ..vented, trap: 2001 }, :close(:kicker), :trap_refilled)
 }
 
 test "the purge limit no longer applies once the air purge has ended" {

@@ -341,8 +341,7 @@ test "the purge waits until the trap is below the venting limit" {
 test "the pressure is checked again just before the purge valve opens" {
   var run = Run.start(each(Trap.all), limits)
   _ = run.work(Reading { ..vented, door: :open })
-  expect run.advance(vented) == :move(:lock_door)
-  expect run.accepts(:moved(:lock_door))
+  run.expect_move(vented, :lock_door)
   expect run.advance(Reading { ..vented, trap: each(50, 60_000) }) == :wait(:vented)
   expect run.advance(Reading { ..vented, trap: each(10, 49) }) == :move(:open(:purge))
   _ = run.stop()
@@ -428,8 +427,7 @@ test "a switch that read open only before the unlock was commanded proves nothin
   expect run.work(ajar) == [:lock_door, :open(:purge)]
   expect run.accepts(:purged)
   expect run.work(Reading { ..ajar, trap: 50 }) == [:close(:purge)]
-  expect run.advance(ajar) == :move(:unlock_door)
-  expect run.accepts(:moved(:unlock_door))
+  run.expect_move(ajar, :unlock_door)
   expect run.accepts(:pig_loaded)
   expect run.work(vented) == []
   expect run.advance(vented) == :wait(:door_opened)
@@ -537,8 +535,7 @@ test "nothing opens to the line until the trap is within the tolerance" {
 test "the pressures are compared again just before the kicker opens" {
   var run = equalizing()
   expect run.advance(pressurized) == :step_done
-  expect run.advance(pressurized) == :move(:open(:mainline))
-  expect run.accepts(:moved(:open(:mainline)))
+  run.expect_move(pressurized, :open(:mainline))
   expect run.advance(Reading { ..pressurized, line: 60_501 }) == :wait(:equalized)
   expect run.advance(pressurized) == :move(:open(:kicker))
   _ = run.stop()
