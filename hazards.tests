@@ -53,8 +53,7 @@ test "a trap at exactly the purge limit is left to vent, and then unlocked" {
 }
 
 test "a purge limit that equals the venting limit leaves one pressure at which the run waits" {
-  var run = Run.start(:launcher, Limits { ..limits, purge_limit: 50 })
-  _ = run.work(vented)
+  var run = purging(site: Limits { ..limits, purge_limit: 50 })
   expect run.accepts(:purged)
   run.expect_move(vented, :close(:purge))
   expect run.advance(vented) == :step_done and run.step == :load
@@ -170,11 +169,7 @@ test "once the kick has ended, a run completes though its switch reads open" {
 
 // ---- Dropouts ----
 
-// Gives a dropout limit to a run from one of the helpers above, which has met no dropout yet.
-fn patient(take run: Run, dropout_limit: Int = 2) -> Run {
-  run.limits = Limits { ..limits, dropout_limit }
-  run
-}
+const patient = Limits { ..limits, dropout_limit: 2 }
 
 fn Run.expect_to_ride_out(edit self, reading: Reading) {
   (step, positions) = (@step, @positions)
@@ -183,12 +178,12 @@ fn Run.expect_to_ride_out(edit self, reading: Reading) {
 }
 
 test "with a dropout limit of 0, or none, one missing pressure aborts the run" {
-  run = if each(true, false) { held() } else { patient(held(), dropout_limit: 0) }
+  run = held(site: each(limits, Limits { ..limits, dropout_limit: 0 }))
   run.expect_abort(no_line, :close(:kicker), :gauge_fault)
 }
 
 test "a full scan starts the count again, and one dropout too many aborts whatever it shows" {
-  var run = patient(held())
+  var run = held(site: patient)
   for _ in 0..2 { run.expect_to_ride_out(lost) }
   expect run.advance(vented) == :wait(:confirmation(:released))
   for _ in 0..2 { run.expect_to_ride_out(lost) }
@@ -196,7 +191,7 @@ test "a full scan starts the count again, and one dropout too many aborts whatev
 }
 
 test "the scans that isolate the trap aren't counted as dropouts" {
-  var run = Run.start(:launcher, Limits { ..limits, dropout_limit: 2 })
+  var run = Run.start(:launcher, patient)
   for command in isolation { run.expect_move(lost, command) }
   expect run.advance(lost) == :step_done and run.step == :vent
   for _ in 0..2 { run.expect_to_ride_out(lost) }
@@ -204,7 +199,7 @@ test "the scans that isolate the trap aren't counted as dropouts" {
 }
 
 test "a dropout doesn't end the vent, though the trap reads vented" {
-  var run = Run.start(:launcher, Limits { ..limits, dropout_limit: 2 })
+  var run = Run.start(:launcher, patient)
   expect run.work(pressurized) == isolation + [:open(:vent)]
   run.expect_to_ride_out(no_line)
   expect run.advance(vented) == :step_done and run.step == :purge
@@ -212,7 +207,7 @@ test "a dropout doesn't end the vent, though the trap reads vented" {
 }
 
 test "a pig's signal is accepted during a dropout, and the run goes on to complete" {
-  var run = patient(equalizing())
+  var run = equalizing(site: patient)
   expect run.work(pressurized) == [:open(:mainline), :open(:kicker), :close(:equalizer)]
   run.expect_to_ride_out(lost)
   expect run.accepts(:pig_launched)
@@ -224,7 +219,7 @@ test "a pig's signal is accepted during a dropout, and the run goes on to comple
 }
 
 test "an equalizer goes on opening through a dropout, and can be confirmed during it" {
-  var run = patient(full_of_air())
+  var run = full_of_air(site: patient)
   run.purge_air()
   expect run.advance(vented) == :step_done
   run.expect_move(vented, :close(:vent))
@@ -237,7 +232,7 @@ test "an equalizer goes on opening through a dropout, and can be confirmed durin
 }
 
 test "a dropout holds back the purge valve until the next full scan" {
-  var run = patient(full_of_air())
+  var run = full_of_air(site: patient)
   run.expect_to_ride_out(each(no_line, Reading { ..vented, trap: none }, lost))
   expect run.advance(vented) == :move(:open(:purge))
   _ = run.stop()
@@ -253,11 +248,11 @@ test "a sensor that still works is believed, and only a dropout excuses a faulty
     (Reading { ..vented, door: :faulty }, AbortReason.door_not_shut),
   )
 
-  patient(full_of_air()).expect_abort(reading, :close(:kicker), reason)
+  full_of_air(site: patient).expect_abort(reading, :close(:kicker), reason)
 }
 
 test "a switch that reads open on a dropout counts toward the door's proof" {
-  var run = patient(unlocked())
+  var run = unlocked(site: patient)
   run.expect_to_ride_out(Reading { ..no_line, door: :open })
   expect run.accepts(:pig_loaded)
   expect run.advance(vented) == :step_done
@@ -267,18 +262,18 @@ test "a switch that reads open on a dropout counts toward the door's proof" {
 
 test "pressure at an unlocked door aborts the run on a dropout" {
   reading = Reading { door: :open, trap: 50, line: none }
-  patient(unlocked()).expect_abort(reading, :close(:kicker), :pressure_at_door)
+  unlocked(site: patient).expect_abort(reading, :close(:kicker), :pressure_at_door)
 }
 
 test "a missing pressure isn't pressure at an unlocked door, which is locked at the limit" {
   reading = Reading { ..lost, door: each(:shut, :faulty) }
-  var run = patient(unlocked())
+  var run = unlocked(site: patient)
   for _ in 0..2 { run.expect_to_ride_out(reading) }
   run.expect_abort(reading, :lock_door, :gauge_fault)
 }
 
 test "a run that's stopped during a dropout isolates its trap, and keeps the operator's reason" {
-  var run = patient(held())
+  var run = held(site: patient)
   run.expect_to_ride_out(lost)
   run.abort(:operator_stop)
   for command in isolation { run.expect_move(lost, command) }
@@ -287,7 +282,7 @@ test "a run that's stopped during a dropout isolates its trap, and keeps the ope
 }
 
 test "the bypass and a confirmation work during a dropout, and don't start the count again" {
-  var run = patient(at_open_door())
+  var run = at_open_door(site: patient)
   run.expect_to_ride_out(lost)
   expect run.accepts_bypass()
   run.expect_to_ride_out(lost)
@@ -302,7 +297,7 @@ test "the bypass and a confirmation work during a dropout, and don't start the c
 
 test "an unlock that's under way is taken back on a dropout, unless the trap still reads vented" {
   door = each(DoorSwitch.all)
-  var run = patient(unlocking())
+  var run = unlocking(site: patient)
   run.expect_to_ride_out(Reading { ..no_line, door })
   (reading, reason) = each(
     (Reading { ..lost, door }, AbortReason.gauge_fault),
@@ -314,7 +309,7 @@ test "an unlock that's under way is taken back on a dropout, unless the trap sti
 }
 
 test "a kicker that's opening is shut on a dropout, unless the door still reads shut" {
-  var run = patient(equalizing())
+  var run = equalizing(site: patient)
   run.start_kicker()
   run.expect_to_ride_out(Reading { ..lost, door: :shut })
   (reading, reason) = each(
@@ -326,7 +321,7 @@ test "a kicker that's opening is shut on a dropout, unless the door still reads 
 }
 
 test "with the bypass, a kicker goes on opening through a lost scan" {
-  var run = patient(at_open_door())
+  var run = at_open_door(site: patient)
   expect run.accepts_bypass()
   run.lock_and_equalize(vented)
   run.start_kicker()

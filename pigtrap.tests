@@ -136,37 +136,37 @@ fn just_vented() -> Run {
 }
 
 // Returns a run whose purge gas is flowing.
-fn purging(trap: Trap = :launcher, job: Job = :pass_pig) -> Run {
-  var run = Run.start(trap, limits, job)
+fn purging(trap: Trap = :launcher, job: Job = :pass_pig, site: Limits = limits) -> Run {
+  var run = Run.start(trap, site, job)
   _ = run.work(vented)
   run
 }
 
 // Returns a run that has reached `load` or `unload`, and hasn't commanded the unlock.
-fn purged(trap: Trap = :launcher, job: Job = :pass_pig) -> Run {
-  var run = purging(trap, job)
+fn purged(trap: Trap = :launcher, job: Job = :pass_pig, site: Limits = limits) -> Run {
+  var run = purging(trap, job, site)
   expect run.accepts(:purged)
   expect run.work(full_of_purge_gas) == [:close(:purge)]
   run
 }
 
 // Returns a run whose unlock has been commanded, and isn't confirmed yet.
-fn unlocking(trap: Trap = :launcher, job: Job = :pass_pig) -> Run {
-  var run = purged(trap, job)
+fn unlocking(trap: Trap = :launcher, job: Job = :pass_pig, site: Limits = limits) -> Run {
+  var run = purged(trap, job, site)
   expect run.advance(vented) == :move(:unlock_door)
   run
 }
 
 // Returns a run whose door has just been unlocked.
-fn unlocked(trap: Trap = :launcher, job: Job = :pass_pig) -> Run {
-  var run = unlocking(trap, job)
+fn unlocked(trap: Trap = :launcher, job: Job = :pass_pig, site: Limits = limits) -> Run {
+  var run = unlocking(trap, job, site)
   expect run.accepts(:moved(:unlock_door))
   run
 }
 
 // Returns a run whose pig has been loaded or unloaded, through a door that's still open.
-fn at_open_door(trap: Trap = :launcher, job: Job = :pass_pig) -> Run {
-  var run = unlocked(trap, job)
+fn at_open_door(trap: Trap = :launcher, job: Job = :pass_pig, site: Limits = limits) -> Run {
+  var run = unlocked(trap, job, site)
   expect run.accepts(if trap is :launcher { :pig_loaded } else { :pig_unloaded })
   expect run.work(Reading { ..vented, door: :open }) == []
   run
@@ -188,16 +188,16 @@ fn loaded_with_switch_stuck(door: DoorSwitch, job: Job = :pass_pig) -> Run {
 }
 
 // Returns a run that has just begun `purge_air`.
-fn full_of_air(trap: Trap = :launcher, job: Job = :pass_pig) -> Run {
-  var run = at_open_door(trap, job)
+fn full_of_air(trap: Trap = :launcher, job: Job = :pass_pig, site: Limits = limits) -> Run {
+  var run = at_open_door(trap, job, site)
   run.expect_move(vented, :lock_door)
   expect run.advance(vented) == :step_done and run.step == :purge_air
   run
 }
 
 // Returns a run in `stand_by` whose vent has been told to close, and isn't confirmed shut.
-fn closing_vent(trap: Trap, job: Job) -> Run {
-  var run = full_of_air(trap, job)
+fn closing_vent(trap: Trap, job: Job, site: Limits = limits) -> Run {
+  var run = full_of_air(trap, job, site)
   run.purge_air()
   expect run.advance(vented) == :step_done and run.step == :stand_by
   expect run.advance(vented) == :move(:close(:vent))
@@ -205,16 +205,16 @@ fn closing_vent(trap: Trap, job: Job) -> Run {
 }
 
 // Returns a run that's waiting for its release.
-fn held(trap: Trap = :launcher) -> Run {
-  var run = closing_vent(trap, :hold_for_release)
+fn held(trap: Trap = :launcher, site: Limits = limits) -> Run {
+  var run = closing_vent(trap, :hold_for_release, site)
   expect run.accepts(:moved(:close(:vent)))
   expect run.advance(vented) == :wait(:confirmation(:released))
   run
 }
 
 // Returns a run whose equalizer has just opened.
-fn equalizing(trap: Trap = :launcher) -> Run {
-  var run = at_open_door(trap)
+fn equalizing(trap: Trap = :launcher, site: Limits = limits) -> Run {
+  var run = at_open_door(trap, :pass_pig, site)
   run.lock_and_equalize(vented)
   run
 }
