@@ -42,7 +42,7 @@ plant() {
   cd "$scratch"
   rm -rf copy
   mkdir copy
-  cp "$package"/*.stet copy
+  cp -R "$package"/*.stet "$package"/laws copy
   cd copy
   printf '\n%s\n' "$2" >> "$1"
   stet check --fix > ../log 2>&1 || { cat ../log; exit 1; }
