@@ -2,8 +2,8 @@
 // Each part has one subject.
 
 import ./pigtrap {
-  AbortReason, Command, Event, Job, Limits, Millibars, Position, Positions, Reading, Run, Step,
-  Trap,
+  AbortReason, Action, Command, Event, Job, Limits, Millibars, Position, Positions, Reading, Run,
+  Step, Trap,
 }
 import ./watcher { Part, Watcher }
 

@@ -27,33 +27,7 @@ fn is_harmless(edit run: Run, edit watcher: Watcher, call: Call) -> Bool {
   claim result and agrees(watcher, run) and run.limits == old run.limits and run.job == old run.job
 
   match call {
-    :advance(reading) => {
-      had_ended = run.has_ended()
-      watcher.see_reading(reading, run.limits)
-      action = run.advance(reading)
-      match action {
-        :move(command) => {
-          if not watcher.permits(command, reading, run.limits) { return false }
-          watcher.see_command(command)
-        }
-        :wait(condition) => if not watcher.permits_wait(condition, reading, run.limits) {
-          return false
-        }
-        :step_done => {}
-      }
-
-      // A danger at the door is answered on the scan that shows it. A door that's already unlocked
-      // stays so while the run waits for the trap's gauge, and `rides_out_too_many` bounds that.
-      if not watcher.lets_stand(reading, run.limits) { return false }
-      awaits_trap_gauge = action is :wait(:gauges) and reading.trap is none
-      if not had_ended and not awaits_trap_gauge and watcher.is_door_a_danger(reading, run.limits) {
-        return false
-      }
-
-      // No scan of an abort leaves the door free, so the last one doesn't.
-      is_aborted = not had_ended and run.step is :shut_in(:aborted(_)) | :ended(:aborted(_))
-      if is_aborted and watcher.is_door_left_free(reading) { return false }
-    }
+    :advance(reading) => if not is_scan_harmless(edit run, edit watcher, reading) { return false }
     :confirm(event) => {
       run.confirm(event) catch _ { return true }
       if event is :moved(command) and not watcher.see_confirmation(command) { return false }
@@ -70,6 +44,47 @@ fn is_harmless(edit run: Run, edit watcher: Watcher, call: Call) -> Bool {
   watcher.is_safe()
     and watcher.is_safe_for(run.job)
     and (watcher.is_at_rest() or not run.has_ended())
+}
+
+fn is_scan_harmless(edit run: Run, edit watcher: Watcher, reading: Reading) -> Bool {
+  had_ended = run.has_ended()
+  watcher.see_reading(reading, run.limits)
+  action = run.advance(reading)
+  if not is_permitted(watcher, action, reading, run.limits) { return false }
+
+  if action is :move(command) { watcher.see_command(command) }
+  if not watcher.lets_stand(reading, run.limits) { return false }
+
+  // A run answers for the door up to the scan that ends it, and can give no command after that.
+  if had_ended { return true }
+  answers_danger_at_door(watcher, action, reading, run.limits)
+    and secures_door_if_aborted(watcher, run.step, reading)
+}
+
+fn is_permitted(watcher: Watcher, action: Action, reading: Reading, limits: Limits) -> Bool {
+  match action {
+    :move(command) => watcher.permits(command, reading, limits)
+    :wait(condition) => watcher.permits_wait(condition, reading, limits)
+    :step_done => true
+  }
+}
+
+// A danger at the door is answered on the scan that shows it. But a door that's already unlocked
+// stays so while the run waits for the trap's gauge, and `rides_out_too_many` bounds that.
+fn answers_danger_at_door(
+  watcher: Watcher,
+  action: Action,
+  reading: Reading,
+  limits: Limits,
+) -> Bool {
+  awaits_trap_gauge = action is :wait(:gauges) and reading.trap is none
+  awaits_trap_gauge or not watcher.is_door_a_danger(reading, limits)
+}
+
+// No scan of an abort leaves the door free, so the last one doesn't.
+fn secures_door_if_aborted(watcher: Watcher, step: Step, reading: Reading) -> Bool {
+  is_aborted = step is :shut_in(:aborted(_)) | :ended(:aborted(_))
+  not is_aborted or not watcher.is_door_left_free(reading)
 }
 
 // Whatever a run believes of its trap, the watcher has seen too.
