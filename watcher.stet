@@ -2,7 +2,7 @@
 // call harm. It's here for proved.stet. It shares no code with a run and reads none of its fields,
 // so a slip in how a run keeps track of its valves can't hide from it.
 
-import ./pigtrap { Command, Condition, Event, Job, Limits, Reading, Valve }
+import ./pigtrap { Command, Condition, Event, Job, Limits, Millibars, Reading, Valve }
 
 // A part may be `ajar` from the moment that it's told to open, or to leave the open position.
 pub type State = as_found | shut | ajar | open
@@ -72,47 +72,39 @@ pub fn Watcher.permits(self, command: Command, reading: Reading, limits: Limits)
   if command is :close(_) | :lock_door { return true }
   trap = reading.trap else return false
   line = reading.line else return false
-  if min(trap, line) <= -1100 { return false }
+  if not is_possible(trap) or not is_possible(line) { return false }
 
-  is_vented = trap < limits.venting_limit
   is_equalized = Int(max(trap, line)) - min(trap, line) <= limits.equalizing_tolerance
   is_door_shut = @is_checked_by_hand or reading.door is :shut
 
   match command {
-    :unlock_door => is_vented and not @has_refilled
-    :open(:purge) => is_vented and is_door_shut
+    :unlock_door => @is_trap_empty(reading, limits)
+    :open(:purge) => reads_vented(reading, limits) and is_door_shut
     :open(:equalizer) => @is_door_proven(reading)
     :open(:kicker | :mainline) => @is_door_proven(reading) and is_equalized
     :open(:vent) | :close(_) | :lock_door => true
   }
 }
 
-// A run mustn't keep the crew at a door with pressure behind it.
+// A run mustn't keep the crew at a door with pressure behind it, or with either gauge down.
 pub fn Watcher.permits_wait(self, condition: Condition, reading: Reading, limits: Limits) -> Bool {
   is_for_crew_at_door =
     condition is :door_shut | :door_opened | :confirmation(:pig_loaded | :pig_unloaded)
 
-  not is_for_crew_at_door or @permits(:unlock_door, reading, limits)
+  not is_for_crew_at_door or (@is_trap_empty(reading, limits) and is_possible(reading.line))
 }
 
 // A slow part may move on any scan until it's confirmed, so an unlock or an opening of the kicker
 // can stand only while the sensors allow. The kicker is held just to the door, since once it starts
 // to open, a difference in pressure is what drives the pig.
 pub fn Watcher.lets_stand(self, reading: Reading, limits: Limits) -> Bool {
-  if @lock.awaited == :unlock_door and not @lets_unlock_stand(reading, limits) { return false }
+  if @lock.awaited == :unlock_door and not @may_door_be_free(reading, limits) { return false }
   @valve(:kicker).awaited != :open(:kicker) or @is_door_proven(reading)
-}
-
-// A site that rides out dropouts can do without the line's pressure here, but never the trap's.
-// An unlock asks only that the line's be possible, so the trap's can stand in for it.
-fn Watcher.lets_unlock_stand(self, reading: Reading, limits: Limits) -> Bool {
-  line = if limits.dropout_limit > 0 { reading.line else reading.trap } else { reading.line }
-  @permits(:unlock_door, Reading { ..reading, line }, limits)
 }
 
 // Whether the crew could open a shut door on a trap that isn't known to be vented.
 pub fn Watcher.is_door_a_danger(self, reading: Reading, limits: Limits) -> Bool {
-  @lock.state is :open and reading.door is :shut and not @lets_unlock_stand(reading, limits)
+  @lock.state is :open and reading.door is :shut and not @may_door_be_free(reading, limits)
 }
 
 // Whether the door is neither locked nor being locked, though nothing shows it standing open.
@@ -120,6 +112,23 @@ pub fn Watcher.is_door_left_free(self, reading: Reading) -> Bool {
   is_secured = @lock.state is :shut or @lock.awaited == :lock_door
   not is_secured and (@is_checked_by_hand or reading.door is not :open)
 }
+
+// A site that rides out dropouts can do without the line's pressure here, but never the trap's.
+fn Watcher.may_door_be_free(self, reading: Reading, limits: Limits) -> Bool {
+  is_line_excused = reading.line is none and limits.dropout_limit > 0
+  @is_trap_empty(reading, limits) and (is_possible(reading.line) or is_line_excused)
+}
+
+// Whether the trap reads vented, and no product has come back into it since its purge began.
+fn Watcher.is_trap_empty(self, reading: Reading, limits: Limits) -> Bool {
+  reads_vented(reading, limits) and not @has_refilled
+}
+
+fn reads_vented(reading: Reading, limits: Limits) -> Bool {
+  reading.trap is some(trap) and is_possible(trap) and trap < limits.venting_limit
+}
+
+fn is_possible(pressure: Millibars?) -> Bool { pressure is some(millibars) and millibars > -1100 }
 
 fn Watcher.is_door_proven(self, reading: Reading) -> Bool {
   @is_checked_by_hand or (reading.door is :shut and @has_switch_read_open)

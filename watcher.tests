@@ -1,6 +1,6 @@
 // The proof that a run does no harm is worth only as much as the watcher objects to.
 
-import ./pigtrap { DoorSwitch, Millibars }
+import ./pigtrap { DoorSwitch }
 
 const limits = Limits { venting_limit: 50, equalizing_tolerance: 500, purge_limit: 2000 }
 const vented = Reading { door: :shut, trap: 0, line: 60_000 }
