@@ -1,19 +1,8 @@
 #!/bin/sh
 # Callers copy the README's example. This proves it, and has it drive a simulated station.
 set -e
+. test/site.sh
 
-package=$PWD
-site=$(mktemp -d)
-trap 'rm -rf "$site"' EXIT
-cd "$site"
-mkdir src
-cp "$package/package.stet" .
-
-passes() {
-  stet "$@" > log 2>&1 || { cat log; exit 1; }
-}
-
-passes add "$package" acme/pigtrap
 sed -n '/^```stet$/,/^```$/{/^```/!p;}' "$package/README.md" > src/main.stet
 cat >> src/main.stet <<'END'
 

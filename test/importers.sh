@@ -1,14 +1,8 @@
 #!/bin/sh
 # Builds small programs that add the package, to show what the compiler lets a site do with it.
 set -e
+. test/site.sh
 
-package=$PWD
-site=$(mktemp -d)
-trap 'rm -rf "$site"' EXIT
-cd "$site"
-mkdir src
-cp "$package/package.stet" .
-stet add "$package" acme/pigtrap > log 2>&1
 cp package.stet unlimited
 
 # Writes a program that starts a run, does $1 with it, and has $2 as its only limit.
@@ -36,11 +30,7 @@ fn main() {
 END
 }
 
-# These run a command of stet's on the program. A failure has to say $2.
-passes() {
-  stet "$1" > log 2>&1 || { cat log; exit 1; }
-}
-
+# Runs the command $1 of stet's, which has to fail and say $2.
 fails() {
   if stet "$1" > log 2>&1; then echo "stet $1 passed this:"; cat src/main.stet; exit 1; fi
   grep -q "$2" log || { cat log; exit 1; }
