@@ -12,12 +12,16 @@ import acme/pigtrap { Command, Event, Limits, Outcome, Reading, Run }
 // Your control system. Its link may delay commands or lose them, but never reorders them.
 port Station {
   next_scan() within 1s -> Reading
+
   // Returns the command's number, which is higher than any before it, even after a restart.
   send(command: Command) -> Int
+
   // The number of the last command that has reached the part which this one moves.
   last_received(command: Command) -> Int?
+
   // Whether the part's limit switch shows it at rest in that position, since it received that.
   is_in_position(command: Command) -> Bool
+
   // From a gas test, a pig signaller, the crew or the control room, and about this run only.
   // Each purge needs its own gas test, and a release counts only once the run has asked for it.
   has_happened(event: Event) -> Bool
@@ -39,7 +43,7 @@ fn has_moved(command: Command, first_number: Int) -> Bool {
 fn launch() -> Outcome {
   var run = Run.start(:launcher, limits)
   var unconfirmed = Map<Command, Int>()  // Each move, and the number that it was first sent under.
-  var scans_waited = 0  // For a move, since the latest command.
+  var scans_waited = 0                   // For a move, since the latest command.
   while not run.has_ended() {
     reading = if Station.next_scan() is :ok(scan) { scan } else { no_signal }
     if Station.is_stop_pressed() { run.abort(:operator_stop) }
