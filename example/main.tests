@@ -140,11 +140,14 @@ fn FakeStation.stop_at_every_scan(self) {
   }
 }
 
+fn FakeStation.scans_that_sent(self, command: Command) -> List<Int> {
+  @sent.filter(sent => sent.command == command).map(sent => sent.scan)
+}
+
 // Returns the scan on which a run that nothing disturbs first sends this command.
 fn FakeStation.scan_that_sends(take self, command: Command) -> Int {
   expect @run_example() == :completed
-  sent = @sent.first_where(sent => sent.command == command) else panic("{command} wasn't sent")
-  sent.scan
+  @scans_that_sent(command)[0]
 }
 
 test "the example waits for a part that's slow" {
@@ -165,7 +168,7 @@ test "a run that's stopped on any scan leaves the trap isolated, however late th
   FakeStation { link_delay: each(1..=16), is_stop_held: each(false, true) }.stop_at_every_scan()
 }
 
-test "so does one with a part that's slow too" {
+test "a run that's stopped on any scan leaves the trap isolated, with a late link and a slow part" {
   set_time_limit(120s)
   slow_command = each(0..commands_in_a_run)
   FakeStation { link_delay: 12, slow_command, is_stop_held: each(false, true) }.stop_at_every_scan()
@@ -183,21 +186,26 @@ test "whichever scan is lost with its command, the example returns with the trap
   station = FakeStation { link_delay: each(1, 15) }
   var undisturbed = copy station
   expect undisturbed.run_example() == :completed
-  for lost_scan in 1..=undisturbed.scan {
-    var unlucky = FakeStation { ..station, lost_scan }
-    outcome = unlucky.run_example()
 
+  // The vent's opening is the first command after `isolate`, and the kicker's second closing is the
+  // first of `shut_in`.
+  vent_begins = undisturbed.scans_that_sent(:open(:vent))[0]
+  [_, shut_in_begins] = undisturbed.scans_that_sent(:close(:kicker)) else {
+    panic("the kicker wasn't closed twice")
+  }
+
+  for lost_scan in 1..=undisturbed.scan {
     // No reading aborts a run that's isolating its trap, so only a lost command can.
-    first_opening = undisturbed.sent[4].scan
-    last_closings = undisturbed.sent[commands_in_a_run - 2].scan
-    expect outcome
-      == if first_opening <= lost_scan < last_closings {
-        :aborted(:gauge_fault)
-      } else if undisturbed.sent.any(sent => sent.scan == lost_scan) {
-        :aborted(:timed_out)
-      } else {
-        :completed
-      }
+    expected: Outcome = if vent_begins <= lost_scan < shut_in_begins {
+      :aborted(:gauge_fault)
+    } else if undisturbed.sent.any(sent => sent.scan == lost_scan) {
+      :aborted(:timed_out)
+    } else {
+      :completed
+    }
+
+    var unlucky = FakeStation { ..station, lost_scan }
+    expect unlucky.run_example() == expected
   }
 }
 
