@@ -5,7 +5,7 @@ pub type Millibars = i32
 
 pub type DoorSwitch = shut | open | faulty
 
-// A pressure is none if its gauge has failed.
+// A pressure is none if its gauge has failed, or if its reading didn't arrive on this scan.
 pub data Reading { door: DoorSwitch, trap: Millibars?, line: Millibars? }
 
 pub data Limits {
@@ -21,6 +21,8 @@ pub data Limits {
 // would otherwise pass for a vented trap.
 const below_any_vacuum = -1100
 
+// Whether a pressure is missing or impossible. That's true of a dropout too, so it doesn't mean
+// that a run will abort with `gauge_fault`.
 pub fn Reading.has_gauge_fault(self) -> Bool { @lacks_a_pressure() or @has_impossible_pressure() }
 
 pub fn Reading.lacks_a_pressure(self) -> Bool { @trap is none or @line is none }

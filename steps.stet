@@ -8,7 +8,8 @@ pub type Trap = launcher | receiver
 // trap off the line.
 pub type Job = pass_pig | hold_for_release | door_only
 
-// The sequencer raises the first three and the last by itself. The control system may give any.
+// A run aborts by itself with `gauge_fault`, `pressure_at_door`, `trap_refilled` or
+// `door_not_shut`. The control system may give any reason.
 pub type AbortReason =
   | gauge_fault
   | door_not_shut

@@ -19,8 +19,9 @@ pub data Positions {
   lock: Position = :unknown,
 }
 
-// The valves that let pressure into the trap, in the order in which they're shut. The kicker is
-// first so that the pig isn't driven into a closing mainline valve.
+// The valves that let pressure into the trap, in the order in which they're told to close. The
+// kicker is first since it drives the pig. But a run doesn't wait for it to shut before it tells
+// the others, so the mainline valve may still close on a pig.
 pub const inlets: [Valve; 4] = [:kicker, :equalizer, :mainline, :purge]
 
 pub fn Positions.is_isolated(self) -> Bool {

@@ -32,8 +32,7 @@ fn launch(edit station: Station) -> Outcome {
   var run = Run.start(:launcher, limits)
   while not run.has_ended() {
     match run.advance(station.read()) {
-      // A move that's still awaited didn't work the first time, so it's tried again.
-      :move(command) | :wait(:confirmation(:moved(command))) => {
+      :move(command) => {
         Console.print("{run.step}: {command}")
         if station.move(command) {
           run.confirm(:moved(command)) catch _ { run.abort(:valve_fault) }
@@ -41,6 +40,8 @@ fn launch(edit station: Station) -> Outcome {
           run.abort(:valve_fault)
         }
       }
+      :wait(:confirmation(:moved(_)) | :vented | :equalized | :door_opened | :gauges) => {}
+      :step_done => {}
       // Here the pretend crew acts at once. A real program shows the wait and scans again.
       :wait(:confirmation(:pig_loaded)) if not station.is_door_open => station.is_door_open = true
       :wait(:door_shut) => station.is_door_open = false
@@ -48,7 +49,6 @@ fn launch(edit station: Station) -> Outcome {
         Console.print("{run.step}: the crew confirms {event}")
         run.confirm(event) catch _ { run.abort(:operator_stop) }
       }
-      :wait(:vented | :equalized | :door_opened | :gauges) | :step_done => {}
     }
   }
 
