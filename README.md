@@ -1,10 +1,80 @@
 # pigtrap
 
-A package that steps a pipeline's launcher and receiver traps through vent, purge, load or unload, close door and air purge, and then passes a pig, stands by or stops. Your control software gives it the door switch and the trap and line pressures, and it says which valve to move. It does no input or output, and needs no grants.
+A *pig* is a plug that a pipeline's flow pushes along the pipe, to clean or inspect it. A *trap* is a chamber with a door, joined to the pipeline, where a crew puts a pig in or takes one out. A *launcher* sends pigs off, and a *receiver* catches them. A trap's door that's opened under pressure can kill.
 
-Add it to a program with `stet add DIR acme/pigtrap`, where DIR is this folder. To watch two runs on a pretend trap, use `stet run demo/main.stet`.
+This package tells your control software how to work a trap safely. One trip through the trap's steps is a *run*. On each *scan*, you give the run a reading of the door switch and of the pressures in the trap and the line, and it says which part to move or what to wait for. It does no input or output, and needs no grants.
 
-## Driving a run
+Besides the door's lock, a run moves five valves:
+- The *mainline* valve lets the pig pass between the trap and the line.
+- The *kicker* carries the flow that drives the pig.
+- The *equalizer* is a small valve that brings the trap up to the line's pressure.
+- The *purge* valve lets in inert gas, which drives out air, or the *product* that the line carries.
+- The *vent* opens the trap to the outside.
+
+The first three are the *valves to the line*. Those and the purge valve are the *inlets*, and the trap is *isolated* when all four are shut.
+
+## A first run
+
+Add the package to a program with `stet add DIR acme/pigtrap`, where DIR is this folder. Put this in src/main.stet, and use `stet run` to launch one pig from a pretend trap.
+
+```stet
+import acme/pigtrap { Limits, Reading, Run }
+
+const limits = Limits { venting_limit: 50, equalizing_tolerance: 500, purge_limit: 2000 }
+
+// This trap and its crew do everything at once. A real one has to be watched until it has.
+fn main() {
+  var run = Run.start(:launcher, limits)
+  var reading = Reading { door: :shut, trap: 60_000, line: 60_000 }
+  while not run.has_ended() {
+    match run.advance(reading) {
+      :move(command) => {
+        Console.print("{run.step}: {command}")
+        if command is :unlock_door { reading.door = :open }
+        run.confirm(:moved(command)) catch _ { run.abort(:valve_fault) }
+      }
+      :wait(:confirmation(event)) => run.confirm(event) catch _ { run.abort(:operator_stop) }
+      :wait(:vented) => reading.trap = 0
+      :wait(:door_shut) => reading.door = :shut
+      :wait(:equalized) => reading.trap = reading.line
+      :wait(:door_opened | :gauges) | :step_done => {}
+    }
+  }
+
+  Console.print("The run is {run.finish()}.")
+}
+```
+
+It prints each command, after the step that gave it:
+
+```text
+isolate: close(kicker)
+isolate: close(equalizer)
+isolate: close(mainline)
+isolate: close(purge)
+vent: open(vent)
+purge: lock_door
+purge: open(purge)
+purge: close(purge)
+load: unlock_door
+close_door: lock_door
+purge_air: open(purge)
+purge_air: close(purge)
+equalize: close(vent)
+equalize: open(equalizer)
+kick: open(mainline)
+kick: open(kicker)
+kick: close(equalizer)
+shut_in(completed): close(kicker)
+shut_in(completed): close(mainline)
+The run is completed.
+```
+
+To watch an abort too, use `stet run demo/main.stet` in this folder.
+
+## Driving a real trap
+
+Real parts take time to move, and commands can be late or lost. So start from this example and not the one above, and implement `Station` for your control system.
 
 ```stet
 import acme/pigtrap { Command, Event, Limits, Outcome, Reading, Run }

@@ -5,7 +5,7 @@ set -e
 . test/site.sh
 
 sed 's|^import pigtrap |import acme/pigtrap |' "$package/example/main.stet" > src/main.stet
-{ sed -n '/^```stet$/,/^```$/{/^```/!p;}' "$package/README.md"; echo; } > shown
+{ readme_block 'Driving a real trap' stet; echo; } > shown
 sed '\|^// README.md shows all|,$d' src/main.stet | diff shown -
 
 passes prove
